@@ -1,0 +1,42 @@
+// The tables.
+import server/db
+import server/idempotency_sql
+
+pub type Migrations {}
+
+// At startup the server runs any of these that it hasn't run before. To change a table, add a step
+// at the end, and never edit one that has run.
+pub Migrations is db.Schema {
+  steps = [
+    // Another app has another id, so neither starts on the other's database. Only change it if you
+    // copy this project to begin a new app.
+    db.app_id("87f086a18943f28f"),
+    idempotency_sql.create_table,
+    db.step(
+      "create_account",
+      """
+        create table account (
+          id bigserial primary key,
+          name text not null,
+          role text not null,
+          token_hash bytea unique);
+        insert into account (name, role) values ('admin', 'staff')
+        """,
+    ),
+    db.step(
+      "create_sail",
+      """
+        create table sail (
+          id bigserial primary key,
+          name text not null,
+          price_cents bigint not null check (price_cents >= 0),
+          cloth_gsm integer not null check (cloth_gsm > 0),
+          luff_mm integer not null,
+          leech_mm integer not null,
+          foot_mm integer not null,
+          constraint sail_is_triangle check (
+            2 * greatest(luff_mm, leech_mm, foot_mm) < luff_mm + leech_mm + foot_mm))
+        """,
+    ),
+  ]
+}

@@ -1,0 +1,82 @@
+// These tests run the real server beside an empty database, on a simulated network and clock.
+import json
+import keys { FakeKeys }
+import server/db { Schema }
+import server/scenarios { TestClient, anonymous, as_user }
+import server/test_db
+
+with scenarios
+
+const admin_token: Str = "the admin's token for tests"
+
+// The test database accepts any client, so its password is empty.
+with Keys, KeyChecks =
+  FakeKeys.with_keys([("DATABASE_URL", "".bytes), ("ADMIN_TOKEN", admin_token.bytes)])
+
+fn with_server(scene: fn()) { test_db.run(main, database.Migrations.steps, scene) }
+
+fn with_token(name: Str, token: Str) -> TestClient {
+  as_user(name).with_header("authorization", "Bearer {token}")
+}
+
+fn admin() -> TestClient { with_token("admin", admin_token) }
+
+fn add_customer(name: Str) -> TestClient {
+  body = json.object().text("name", name).text("role", "customer").finish()
+  id = admin().post("/accounts", body).int_at("id")
+  with_token(name, admin().post("/accounts/{id}/token", "").text_at("token"))
+}
+
+fn edges(luff: Int, leech: Int, foot: Int) -> Text {
+  json.object().int("luff_mm", luff).int("leech_mm", leech).int("foot_mm", foot).finish()
+}
+
+fn sail(lengths: Str = edges(8000, 8544, 3000), price: Int = 40_000) -> Text {
+  """
+    \{"name": "Dacron main", "price_cents": {price}, "cloth_gsm": 280, "edges": {lengths}}
+    """
+}
+
+test "only staff hand out tokens, and a new token ends the last one" {
+  with_server(() => {
+    ann = add_customer("ann")
+    expect ann.post("/accounts/2/token", "").status() == 403
+    expect admin().post("/accounts/2/token", "").status() == 201
+    expect ann.post("/accounts/2/token", "").status() == 401
+  })
+}
+
+test "only staff record a sail" {
+  with_server(() => {
+    expect anonymous().post("/sails", sail()).status() == 401
+    expect add_customer("ann").post("/sails", sail()).status() == 403
+    added = admin().post("/sails", sail())
+    expect added.status() == 201 and added.int_at("edges.leech_mm") == 8544
+  })
+}
+
+test "a sail whose edges can't form a triangle is refused" {
+  with_server(() => {
+    for flat in [edges(8000, 5000, 3000), edges(3000, 8000, 5000), edges(5000, 2000, 8000)] {
+      refused = admin().post("/sails", sail(flat))
+      expect refused.status() == 400 and refused.contains("can't form a triangle")
+    }
+
+    for bad in [edges(0, 5000, 5000), edges(-1, 5000, 5000), edges(100_001, 99_000, 9000)] {
+      expect admin().post("/sails", sail(bad)).status() == 400
+    }
+
+    expect admin().post("/sails", sail(price: -1)).status() == 400
+    expect test_db.rows("select id from sail").is_empty()
+    expect admin().post("/sails", sail(edges(8000, 5001, 3000))).status() == 201
+  })
+}
+
+test "a retry doesn't stock a sail twice, even if a reply is lost" {
+  with_server(() => {
+    staff = admin().with_header("idempotency-key", "k")
+    _ = simulate(only: [:lost_reply], () => staff.post("/sails", sail()))
+    expect staff.post("/sails", sail()).status() == 201
+    expect test_db.rows("select id from sail").size == 1
+  })
+}
