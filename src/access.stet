@@ -61,4 +61,6 @@ pub fn accounts_for_staff(staff: Staff<Text>) -> sql.Writable<Accounts, sql.Ever
   Accounts.whole().for_staff(staff)
 }
 
+pub fn sails(_: SignedIn<Text>) -> sql.Rows<Sails> { Sails.rows().read_only() }
+
 pub fn sails_for_staff(_: Staff<Text>) -> sql.Writable<Sails, sql.Everyone> { Sails.rows() }

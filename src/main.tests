@@ -80,3 +80,22 @@ test "a retry doesn't stock a sail twice, even if a reply is lost" {
     expect test_db.rows("select id from sail").size == 1
   })
 }
+
+test "a customer sees each sail's shape, and only staff correct or remove it" {
+  with_server(() => {
+    ann = add_customer("ann")
+    path = "/sails/{admin().post("/sails", sail()).int_at("id")}"
+    shown = ann.get(path)
+    expect shown.json_at("shape.clew") == `{"x_mm":3000,"y_mm":0}`
+    expect shown.json_at("area_m2") == "12.00"
+    expect anonymous().get(path).status() == 401
+
+    expect ann.put(path, sail(price: 1)).status() == 403 and ann.delete(path).status() == 403
+    expect admin().put(path, sail(edges(8000, 5000, 3000))).status() == 400
+    expect admin().put(path, sail(edges(8000, 5000, 5000))).status() == 200
+    expect ann.get("/sails").json_at("items.0.shape.clew") == `{"x_mm":3000,"y_mm":4000}`
+
+    expect admin().delete(path).status() == 204
+    expect ann.get(path).status() == 404 and admin().put(path, sail()).status() == 404
+  })
+}

@@ -1,21 +1,48 @@
 // The routes for the loft's stock.
+import error
 import format
 import json { Json }
 import sql { Row }
-import server/db { Tx }
-import server/http { Created, Staff }
+import server/db { Page, Tx }
+import server/http { Created, SignedIn, Staff }
+import server/owned
 import server/row
 import server/row_ids { Id }
 import server/verbs { Verbs }
 import ./access { Sails }
 import ./sail { Sail }
+import ./shape { Shape, SquareMetres }
 
-pub fn add_routes(edit router: http.Router<Text>) { router.change("POST /sails", add_sail) }
+pub fn add_routes(edit router: http.Router<Text>) {
+  router.read("GET /sails", list_sails)
+  router.read("GET /sails/:id", show_sail)
+  router.change("POST /sails", add_sail)
+  router.change("PUT /sails/:id", correct_sail)
+  router.change("DELETE /sails/:id", remove_sail)
+}
 
 data Stocked is Row { id: Id<Sails>, sail: Sail }
-data SailView is Json { id: Id<Sails>, sail: format.Flat<Sail> }
 
-fn Stocked.view(self) -> SailView { SailView { id: @id, sail: format.Flat(@sail) } }
+data SailView is Json {
+  id: Id<Sails>,
+  sail: format.Flat<Sail>,
+  shape: Shape,
+  area_m2: SquareMetres,
+}
+
+fn Stocked.view(self) -> SailView {
+  shape = @sail.edges.shape()
+  SailView { id: @id, sail: format.Flat(@sail), shape, area_m2: shape.area_m2() }
+}
+
+fn list_sails(user: SignedIn<Text>, paging: owned.Wanted<100>) -> Page<SailView> {
+  page = db.page<Stocked>(access.sails(user), "id", paging.page())
+  Page { items: page.items.map(stocked => stocked.view()), next: page.next }
+}
+
+fn show_sail(user: SignedIn<Text>, id: Id<Sails>) -> SailView {
+  error.found(db.find<Stocked>(access.sails(user), id)).view()
+}
 
 fn add_sail(staff: Staff<Text>, edit tx: Tx, new: Sail) -> Created<SailView> {
   added = tx.execute_one<Stocked>("""
@@ -26,4 +53,16 @@ fn add_sail(staff: Staff<Text>, edit tx: Tx, new: Sail) -> Created<SailView> {
     returning *
     """)
   Created(row.required(added).view())
+}
+
+fn correct_sail(staff: Staff<Text>, edit tx: Tx, id: Id<Sails>, new: Sail) -> SailView {
+  stock = access.sails_for_staff(staff)
+  corrected = Stocked { id, sail: new }
+  tx.save(stock, error.found(tx.find<Stocked>(stock, id)), corrected)
+  corrected.view()
+}
+
+// For a sail that's been sold, or that its owner has taken back.
+fn remove_sail(staff: Staff<Text>, edit tx: Tx, id: Id<Sails>) {
+  tx.must_change("delete from {access.sails_for_staff(staff)} where id = {id}")
 }

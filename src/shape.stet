@@ -17,3 +17,69 @@ fn is_triangle(a: Length, b: Length, c: Length) -> Bool {
 
   a < b + c and b < a + c and c < a + b
 }
+
+// The margin is for points that were measured a little off a sail's edge.
+pub type Coordinate = Int where -max_length - 1000 <= it <= max_length + 1000
+
+// A position on a sail. The tack is at 0, 0, y runs up the luff, and x runs aft, square to it.
+pub data Point is Json { x_mm: Coordinate, y_mm: Coordinate }
+
+pub data Shape is Json { tack: Point, head: Point, clew: Point }
+
+// Lays the triangle out, with its clew on the nearest millimetre.
+pub fn Edges.shape(self) -> Shape {
+  claim result.tack == Point { x_mm: 0, y_mm: 0 }, result.head == Point { x_mm: 0, y_mm: @luff_mm }
+  claim is_nearest_clew(self, result.clew)
+
+  // The law of cosines gives y, and Pythagoras then gives x. Both are scaled to stay whole.
+  scale = 2 * @luff_mm
+  scaled_y = @luff_mm * @luff_mm + @foot_mm * @foot_mm - @leech_mm * @leech_mm
+  scaled_foot = i128(scale * @foot_mm)
+  scaled_x_squared = scaled_foot * scaled_foot - i128(scaled_y) * scaled_y
+
+  Shape {
+    tack: Point { x_mm: 0, y_mm: 0 },
+    head: Point { x_mm: 0, y_mm: @luff_mm },
+    clew: Point {
+      x_mm: nearest_root(scaled_x_squared, scale * scale),
+      y_mm: (scaled_y + @luff_mm).floor_div(scale),
+    },
+  }
+}
+
+// The exact clew X, Y is a foot from the tack and a leech from the head, so X² + Y² = foot² and
+// X² + (Y - luff)² = leech². This says that each coordinate is within half a millimetre of it.
+spec fn is_nearest_clew(edges: Edges, clew: Point) -> Bool {
+  (luff, foot) = (edges.luff_mm, edges.foot_mm)
+  exact_y = square(luff) + square(foot) - square(edges.leech_mm)  // 2 × luff × Y
+  exact_x_squared = square(2 * luff * foot) - square(exact_y)     // (2 × luff × X)²
+
+  (2 * clew.y_mm - 1) * luff <= exact_y <= (2 * clew.y_mm + 1) * luff
+    and is_nearest_root(clew.x_mm, exact_x_squared, square(2 * luff))
+}
+
+// The whole number that's nearest to the square root of a fraction.
+pub fn nearest_root(numerator: i128, denominator: Int) -> Int {
+  require numerator >= 0, denominator > 0
+  claim is_nearest_root(result, numerator, denominator)
+
+  quadruple = Int(4 * numerator / denominator)
+  root = (quadruple.isqrt() + 1) / 2
+  prove square(max(2 * root - 1, 0)) <= quadruple < square(2 * root + 1)
+  root
+}
+
+pub spec fn is_nearest_root(root: Int, numerator: Int, denominator: Int) -> Bool {
+  root >= 0
+    and square(max(2 * root - 1, 0)) * denominator <= 4 * numerator
+    and 4 * numerator < square(2 * root + 1) * denominator
+}
+
+pub spec fn square(n: Int) -> Int { n * n }
+
+// In square millimetres. It's doubled so that it's a whole number.
+pub fn Shape.twice_area(self) -> Int { @head.y_mm * @clew.x_mm }
+
+pub type SquareMetres = Decimal(2)
+
+pub fn Shape.area_m2(self) -> SquareMetres { SquareMetres.units((@twice_area() + 10_000) / 20_000) }

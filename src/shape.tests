@@ -1,0 +1,33 @@
+import json
+
+fn edges(luff_mm: Length, leech_mm: Length, foot_mm: Length) -> Edges {
+  Edges { luff_mm, leech_mm, foot_mm }
+}
+
+expect edges(4000, 5000, 3000).shape().clew == Point { x_mm: 3000, y_mm: 0 }
+expect edges(4000, 5000, 3000).shape().area_m2() == 6.00
+
+// A clew may be lower than the tack, or higher than the head.
+expect edges(11_000, 20_000, 13_000).shape().clew == Point { x_mm: 12_000, y_mm: -5000 }
+expect edges(11_000, 13_000, 20_000).shape().clew == Point { x_mm: 12_000, y_mm: 16_000 }
+
+// The largest triangle, and the thinnest.
+expect edges(100_000, 100_000, 100_000).shape().clew == Point { x_mm: 86_603, y_mm: 50_000 }
+expect edges(100_000, 100_000, 1).shape().clew == Point { x_mm: 1, y_mm: 0 }
+expect edges(1, 100_000, 100_000).shape().clew == Point { x_mm: 100_000, y_mm: 1 }
+
+fn distance(a: Point, b: Point) -> F64 { F64(a.x_mm - b.x_mm).hypot(F64(a.y_mm - b.y_mm)) }
+
+test "a shape has the edges that were measured, and some area" (measured: Edges) {
+  Shape { tack, head, clew } = measured.shape()
+  expect (distance(tack, clew) - F64(measured.foot_mm)).abs() < 0.71
+  expect (distance(head, clew) - F64(measured.leech_mm)).abs() < 0.71
+  expect measured.shape().twice_area() > 0
+}
+
+test "lengths are read only if the longest is shorter than the other two together" {
+  (luff, leech, foot) = (each(0..6), each(0..6), each(0..6))
+  text = json.object().int("luff_mm", luff).int("leech_mm", leech).int("foot_mm", foot).finish()
+  sorted = [luff, leech, foot].sorted()
+  expect (json.try_decode<Edges>(text) is not none) == (sorted[2] < sorted[0] + sorted[1])
+}
