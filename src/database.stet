@@ -34,6 +34,12 @@ pub Migrations is db.Schema {
           luff_mm integer not null,
           leech_mm integer not null,
           foot_mm integer not null,
+          head text not null,  -- This and the next four are its fittings.
+          tack text not null,
+          clew text not null,
+          luff text not null,
+          foot text not null,
+          reinforced_areas jsonb not null,
           constraint sail_is_triangle check (
             2 * greatest(luff_mm, leech_mm, foot_mm) < luff_mm + leech_mm + foot_mm))
         """,

@@ -31,10 +31,18 @@ fn edges(luff: Int, leech: Int, foot: Int) -> Text {
   json.object().int("luff_mm", luff).int("leech_mm", leech).int("foot_mm", foot).finish()
 }
 
-fn sail(lengths: Str = edges(8000, 8544, 3000), price: Int = 40_000) -> Text {
+fn sail(lengths: Str = edges(8000, 8544, 3000), price: Int = 40_000, areas: Str = "") -> Text {
   """
-    \{"name": "Dacron main", "price_cents": {price}, "cloth_gsm": 280, "edges": {lengths}}
+    \{"name": "Dacron main", "price_cents": {price}, "cloth_gsm": 280, "edges": {lengths},
+      "fittings": \{"head": "headboard", "tack": "ring", "clew": "ring",
+        "luff": "slides", "foot": "plain"},
+      "reinforced_areas": [{areas}]}
     """
+}
+
+fn uncuttable(outline: [(Int, Int)]) -> Text {
+  points = outline.map(((x, y)) => json.object().int("x_mm", x).int("y_mm", y).finish())
+  "\{\"name\":\"patch\",\"uncuttable\":true,\"outline\":[{points.join(",")}]}"
 }
 
 test "only staff hand out tokens, and a new token ends the last one" {
@@ -97,5 +105,26 @@ test "a customer sees each sail's shape, and only staff correct or remove it" {
 
     expect admin().delete(path).status() == 204
     expect ann.get(path).status() == 404 and admin().put(path, sail()).status() == 404
+  })
+}
+
+test "a sail's fittings and reinforced areas are kept, and an area has to be on the sail" {
+  with_server(() => {
+    patch = uncuttable([(-10, -10), (400, 0), (0, 600)])
+    path = "/sails/{admin().post("/sails", sail(areas: patch)).int_at("id")}"
+    expect admin().get(path).json_at("reinforced_areas.0") == patch
+    expect admin().get(path).text_at("fittings.luff") == "slides"
+
+    swapped = uncuttable([(7000, 0), (7000, 300), (8000, 0)])
+    refused = admin().put(path, sail(areas: swapped))
+    expect refused.status() == 400 and refused.contains("off the sail")
+
+    for bad in [uncuttable([(0, 0), (9, 9)]), patch.replace(`"uncuttable":true,`, "")] {
+      expect admin().put(path, sail(areas: bad)).status() == 400
+    }
+
+    expect admin().put(path, sail().replace("headboard", "hanks")).status() == 400
+    expect admin().put(path, sail()).status() == 200
+    expect admin().get(path).int_at("reinforced_areas.size") == 0
   })
 }

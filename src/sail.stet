@@ -1,7 +1,7 @@
 // What staff record about a sail.
 import json { Json }
 import sql { Row }
-import ./shape { Edges }
+import ./shape { Edges, Point }
 
 pub type Name = Text where 1 <= it.char_count() <= 100
 pub type Price = Int where 0 <= it <= 100_000_000
@@ -9,4 +9,45 @@ pub type Price = Int where 0 <= it <= 100_000_000
 // In grams per square metre.
 pub type ClothWeight = Int where 1 <= it <= 2000
 
-pub data Sail is Json, Row { name: Name, price_cents: Price, cloth_gsm: ClothWeight, edges: Edges }
+pub type CornerFitting = ring | webbing_loop | headboard
+pub CornerFitting is Json
+pub CornerFitting is Row
+
+// A plain edge is just hemmed, as a loose foot is.
+pub type EdgeFitting = plain | bolt_rope | slides | hanks | furling_tape
+pub EdgeFitting is Json
+pub EdgeFitting is Row
+
+// A leech is never attached to the boat, so it has no fitting.
+pub data Fittings is Json, Row {
+  head: CornerFitting,
+  tack: CornerFitting,
+  clew: CornerFitting,
+  luff: EdgeFitting,
+  foot: EdgeFitting,
+}
+
+pub type Outline = List<Point> where 3 <= it.size <= 16
+
+// A patch, a batten pocket or a reef band. `uncuttable` has no default, so it can't be forgotten.
+pub data ReinforcedArea is Json { name: Name, uncuttable: Bool, outline: Outline }
+
+pub type ReinforcedAreas = List<ReinforcedArea> where it.size <= 32
+
+pub data Sail is Json, Row {
+  name: Name,
+  price_cents: Price,
+  cloth_gsm: ClothWeight,
+  edges: Edges,
+  fittings: Fittings,
+  reinforced_areas: json.AsText<ReinforcedAreas>,
+} where are_on_sail(reinforced_areas.value, edges), "a reinforced area is off the sail"
+
+// An area along an edge may be measured this far past it.
+const overhang_mm = 25
+
+// An area that's off the sail was probably mistyped, and the real one would then go unprotected.
+fn are_on_sail(areas: [ReinforcedArea], edges: Edges) -> Bool {
+  outline = edges.shape()
+  areas.all(area => area.outline.all(point => outline.covers(point, overhang_mm)))
+}

@@ -30,6 +30,9 @@ data SailView is Json {
   area_m2: SquareMetres,
 }
 
+// The sail's text is all from the row that `id` names.
+SailView is row_ids.Searchable { skip sail }
+
 fn Stocked.view(self) -> SailView {
   shape = @sail.edges.shape()
   SailView { id: @id, sail: format.Flat(@sail), shape, area_m2: shape.area_m2() }
@@ -45,11 +48,15 @@ fn show_sail(user: SignedIn<Text>, id: Id<Sails>) -> SailView {
 }
 
 fn add_sail(staff: Staff<Text>, edit tx: Tx, new: Sail) -> Created<SailView> {
+  (edges, fittings) = (new.edges, new.fittings)
   added = tx.execute_one<Stocked>("""
     insert into {access.sails_for_staff(staff)}
-      (name, price_cents, cloth_gsm, luff_mm, leech_mm, foot_mm)
+      (name, price_cents, cloth_gsm, luff_mm, leech_mm, foot_mm,
+        head, tack, clew, luff, foot, reinforced_areas)
     values ({new.name}, {new.price_cents}, {new.cloth_gsm},
-      {new.edges.luff_mm}, {new.edges.leech_mm}, {new.edges.foot_mm})
+      {edges.luff_mm}, {edges.leech_mm}, {edges.foot_mm},
+      {fittings.head}, {fittings.tack}, {fittings.clew}, {fittings.luff}, {fittings.foot},
+      {new.reinforced_areas})
     returning *
     """)
   Created(row.required(added).view())

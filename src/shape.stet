@@ -83,3 +83,17 @@ pub fn Shape.twice_area(self) -> Int { @head.y_mm * @clew.x_mm }
 pub type SquareMetres = Decimal(2)
 
 pub fn Shape.area_m2(self) -> SquareMetres { SquareMetres.units((@twice_area() + 10_000) / 20_000) }
+
+// Whether the point is inside, or no more than `slack_mm` beyond any edge.
+pub fn Shape.covers(self, point: Point, slack_mm: u8) -> Bool {
+  is_left_of(@tack, @clew, point, slack_mm)
+    and is_left_of(@clew, @head, point, slack_mm)
+    and is_left_of(@head, @tack, point, slack_mm)
+}
+
+// The slack is measured along x or y, whichever is shorter, so the true distance is never more.
+fn is_left_of(from: Point, to: Point, point: Point, slack_mm: u8) -> Bool {
+  (across, up) = (to.x_mm - from.x_mm, to.y_mm - from.y_mm)
+  turn = across * (point.y_mm - from.y_mm) - up * (point.x_mm - from.x_mm)
+  turn + slack_mm * max(across.abs(), up.abs()) >= 0
+}

@@ -31,3 +31,12 @@ test "lengths are read only if the longest is shorter than the other two togethe
   sorted = [luff, leech, foot].sorted()
   expect (json.try_decode<Edges>(text) is not none) == (sorted[2] < sorted[0] + sorted[1])
 }
+
+test "a shape covers what's inside it or within the slack, on each side" {
+  shape = edges(4000, 5000, 3000).shape()
+  expect shape.covers(each(shape.tack, shape.head, shape.clew, Point { x_mm: 9, y_mm: 9 }), 0)
+
+  // Each of these is 1 mm outside.
+  (x_mm, y_mm) = each((-1, 2000), (1500, -1), (1501, 2000))
+  expect not shape.covers(Point { x_mm, y_mm }, 0) and shape.covers(Point { x_mm, y_mm }, 1)
+}
