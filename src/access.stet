@@ -57,6 +57,18 @@ pub Sails is row_ids.Table {
   fn column() -> row_ids.Column { Sails.whole().ids_in("id") }
 }
 
+pub type Boats {}
+
+Boats is tables.OfMember {
+  name = "boat"
+  member_column = "owner_id"
+}
+
+pub Boats is row_ids.Table {
+  Key = Int
+  fn column() -> row_ids.Column { Boats.whole().ids_in("id") }
+}
+
 pub fn accounts_for_staff(staff: Staff<Text>) -> sql.Writable<Accounts, sql.Everyone> {
   Accounts.whole().for_staff(staff)
 }
@@ -64,3 +76,5 @@ pub fn accounts_for_staff(staff: Staff<Text>) -> sql.Writable<Accounts, sql.Ever
 pub fn sails(_: SignedIn<Text>) -> sql.Rows<Sails> { Sails.rows().read_only() }
 
 pub fn sails_for_staff(_: Staff<Text>) -> sql.Writable<Sails, sql.Everyone> { Sails.rows() }
+
+pub fn own_boats(user: SignedIn<Text>) -> sql.Writable<Boats> { Boats.writable(user.owner()) }

@@ -44,5 +44,28 @@ pub Migrations is db.Schema {
             2 * greatest(luff_mm, leech_mm, foot_mm) < luff_mm + leech_mm + foot_mm))
         """,
     ),
+    db.step(
+      "create_boat",
+      """
+        create table boat (
+          id bigserial primary key,
+          owner_id bigint not null references account,
+          name text not null,
+          luff_mm integer not null,
+          leech_mm integer not null,
+          foot_mm integer not null,
+          min_fill_percent integer not null check (min_fill_percent between 1 and 100),
+          min_cloth_gsm integer not null,
+          max_cloth_gsm integer not null check (max_cloth_gsm >= min_cloth_gsm),
+          head text,  -- This and the next four are the fittings that it needs.
+          tack text,
+          clew text,
+          luff text,
+          foot text,
+          constraint space_is_triangle check (
+            2 * greatest(luff_mm, leech_mm, foot_mm) < luff_mm + leech_mm + foot_mm));
+        create index boat_by_owner on boat (owner_id, id)
+        """,
+    ),
   ]
 }

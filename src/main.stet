@@ -4,7 +4,8 @@
 // What must never happen, and what stops it:
 // - A sail is stocked whose edges can't form a triangle. `shape.Edges` can't hold such lengths, and
 //   the table has a constraint too.
-// - A customer changes the stock. A statement can only name a table through access.stet.
+// - A customer changes the stock, or reaches another's boat. A statement can only name a table
+//   through access.stet, and main.tests tries each route.
 
 import cores
 import keys
@@ -15,12 +16,14 @@ import server/db { Db, Tx }
 import server/http
 import ./access { Role }
 import ./accounts
+import ./boats
 import ./database
 import ./sails
 
 fn add_routes(edit router: http.Router<Text>) {
   accounts.add_routes(edit router)
   sails.add_routes(edit router)
+  boats.add_routes(edit router)
   router.health("/healthz", () => true)
 }
 

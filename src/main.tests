@@ -1,6 +1,8 @@
 // These tests run the real server beside an empty database, on a simulated network and clock.
 import json
 import keys { FakeKeys }
+import tasks
+import server/access_test { Customer }
 import server/db { Schema }
 import server/scenarios { TestClient, anonymous, as_user }
 import server/test_db
@@ -43,6 +45,10 @@ fn sail(lengths: Str = edges(8000, 8544, 3000), price: Int = 40_000, areas: Str 
 fn uncuttable(outline: [(Int, Int)]) -> Text {
   points = outline.map(((x, y)) => json.object().int("x_mm", x).int("y_mm", y).finish())
   "\{\"name\":\"patch\",\"uncuttable\":true,\"outline\":[{points.join(",")}]}"
+}
+
+fn boat(space: Str = edges(8000, 8544, 3000), more: Str = "", name: Str = "Petrel") -> Text {
+  "\{\"name\": \"{name}\", \"space\": {space}{more}}"
 }
 
 test "only staff hand out tokens, and a new token ends the last one" {
@@ -127,4 +133,51 @@ test "a sail's fittings and reinforced areas are kept, and an area has to be on 
     expect admin().put(path, sail()).status() == 200
     expect admin().get(path).int_at("reinforced_areas.size") == 0
   })
+}
+
+test "a customer enters, corrects and removes a boat" {
+  with_server(() => {
+    ann = add_customer("ann")
+    path = "/boats/{ann.post("/boats", boat(more: `, "fittings": {"luff": "hanks"}`)).int_at("id")}"
+    expect ann.get(path).json_at("fittings") == `{"luff":"hanks"}`
+    expect ann.get(path).int_at("min_fill_percent") == 70
+
+    expect ann.put(path, boat(edges(8000, 5000, 3000))).status() == 400
+    expect ann.put(path, boat(more: `, "min_cloth_gsm": 9, "max_cloth_gsm": 8`)).status() == 400
+    expect ann.put(path, boat(edges(7000, 7500, 3000))).status() == 200
+    expect ann.get("/boats").int_at("items.0.space.luff_mm") == 7000
+    expect ann.get(path).json_at("fittings") == "\{}"
+
+    expect ann.delete(path).status() == 204 and ann.get(path).status() == 404
+  })
+}
+
+test "when a customer adds two boats at once, only one gets the last of their 100 places" {
+  with_server(() => {
+    ann = add_customer("ann")
+    for _ in 0..99 { expect ann.post("/boats", boat()).status() == 201 }
+
+    expect tasks.map_index(2, _ => ann.post("/boats", boat()).status()).sorted() == [201, 409]
+    expect add_customer("bo").post("/boats", boat()).status() == 201
+  })
+}
+
+fn set_up_customer(name: Str) -> Customer {
+  customer = add_customer(name)
+  for _ in 0..2 {
+    _ = admin().post("/sails", sail())
+    _ = customer.post("/boats", boat(name: name))
+  }
+
+  _ = customer.get("/boats?after={customer.get("/boats?limit=1").text_at("next")}")
+  Customer { people: [customer] }
+}
+
+// This finds each route by itself, and fails if one customer can see or change another's data.
+test "each route keeps customers apart" {
+  set_time_limit(5m)
+  access_test.run(with_server, set_up_customer, [
+    :shared("/sails/*"),
+    :untested("/accounts/*"),  // Only staff can call these.
+  ])
 }
