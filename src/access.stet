@@ -57,6 +57,10 @@ pub Sails is row_ids.Table {
   fn column() -> row_ids.Column { Sails.whole().ids_in("id") }
 }
 
+pub type PriceList {}
+
+PriceList is tables.Shared { name = "price_list" }
+
 pub type Boats {}
 
 Boats is tables.OfMember {
@@ -76,5 +80,11 @@ pub fn accounts_for_staff(staff: Staff<Text>) -> sql.Writable<Accounts, sql.Ever
 pub fn sails(_: SignedIn<Text>) -> sql.Rows<Sails> { Sails.rows().read_only() }
 
 pub fn sails_for_staff(_: Staff<Text>) -> sql.Writable<Sails, sql.Everyone> { Sails.rows() }
+
+pub fn price_list(_: SignedIn<Text>) -> sql.Rows<PriceList> { PriceList.rows().read_only() }
+
+pub fn price_list_for_staff(_: Staff<Text>) -> sql.Writable<PriceList, sql.Everyone> {
+  PriceList.rows()
+}
 
 pub fn own_boats(user: SignedIn<Text>) -> sql.Writable<Boats> { Boats.writable(user.owner()) }

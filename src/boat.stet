@@ -1,7 +1,7 @@
-// What a customer enters about a boat, and whether a sail fits it.
+// What a customer enters about a boat.
 import json { Json }
 import sql { Row }
-import ./sail { ClothWeight, CornerFitting, EdgeFitting, Name }
+import ./sail { ClothWeight, CornerFitting, EdgeFitting, Fittings, Name }
 import ./shape { Edges }
 
 pub type Percent = Int where 1 <= it <= 100
@@ -13,6 +13,17 @@ pub data NeededFittings is Json, Row {
   clew: CornerFitting? = none,
   luff: EdgeFitting? = none,
   foot: EdgeFitting? = none,
+}
+
+// What a sail that has `present` should have when it goes on the boat.
+pub fn NeededFittings.or_else(self, present: Fittings) -> Fittings {
+  Fittings {
+    head: @head else present.head,
+    tack: @tack else present.tack,
+    clew: @clew else present.clew,
+    luff: @luff else present.luff,
+    foot: @foot else present.foot,
+  }
 }
 
 // `space` is the triangle that the sail has to stay inside.

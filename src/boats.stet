@@ -22,7 +22,7 @@ pub fn add_routes(edit router: http.Router<Text>) {
   router.change("DELETE /boats/:id", remove_boat)
 }
 
-data SavedBoat is Row { id: Id<Boats>, boat: Boat }
+pub data SavedBoat is Row { id: Id<Boats>, boat: Boat }
 data BoatView is Json { id: Id<Boats>, boat: format.Flat<Boat> }
 
 fn SavedBoat.view(self) -> BoatView { BoatView { id: @id, boat: format.Flat(@boat) } }
@@ -32,9 +32,11 @@ fn list_boats(user: SignedIn<Text>, paging: owned.Wanted<100>) -> Page<BoatView>
   Page { items: page.items.map(saved => saved.view()), next: page.next }
 }
 
-fn show_boat(user: SignedIn<Text>, id: Id<Boats>) -> BoatView {
-  error.found(db.find<SavedBoat>(access.own_boats(user), id)).view()
+pub fn find(user: SignedIn<Text>, id: Id<Boats>) -> SavedBoat {
+  error.found(db.find<SavedBoat>(access.own_boats(user), id))
 }
+
+fn show_boat(user: SignedIn<Text>, id: Id<Boats>) -> BoatView { find(user, id).view() }
 
 fn add_boat(user: SignedIn<Text>, edit tx: Tx, new: Boat) -> Created<BoatView> {
   boats = access.own_boats(user)

@@ -67,5 +67,24 @@ pub Migrations is db.Schema {
         create index boat_by_owner on boat (owner_id, id)
         """,
     ),
+    db.step(
+      "create_price_list",
+      """
+        create table price_list (
+          is_only_row boolean primary key default true check (is_only_row),
+          cut_cents bigint not null,
+          cut_cents_per_metre bigint not null,
+          ring_cents bigint not null,
+          webbing_loop_cents bigint not null,
+          headboard_cents bigint not null,
+          plain_cents_per_metre bigint not null,
+          bolt_rope_cents_per_metre bigint not null,
+          slides_cents_per_metre bigint not null,
+          hanks_cents_per_metre bigint not null,
+          furling_tape_cents_per_metre bigint not null);
+        insert into price_list
+          values (true, 6000, 1500, 3500, 2500, 9000, 600, 1800, 1400, 1200, 2200)
+        """,
+    ),
   ]
 }

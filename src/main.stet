@@ -4,8 +4,9 @@
 // What must never happen, and what stops it:
 // - A sail is stocked whose edges can't form a triangle. `shape.Edges` can't hold such lengths, and
 //   the table has a constraint too.
-// - A customer changes the stock, or reaches another's boat. A statement can only name a table
-//   through access.stet, and main.tests tries each route.
+// - A quote differs from the sail's price plus its alterations. That's a claim on `quote.Quote`.
+// - A customer changes the stock or the rates, or reaches another's boat. A statement can only name
+//   a table through access.stet, and main.tests tries each route.
 
 import cores
 import keys
@@ -18,12 +19,16 @@ import ./access { Role }
 import ./accounts
 import ./boats
 import ./database
+import ./matches
+import ./rates
 import ./sails
 
 fn add_routes(edit router: http.Router<Text>) {
   accounts.add_routes(edit router)
   sails.add_routes(edit router)
   boats.add_routes(edit router)
+  rates.add_routes(edit router)
+  matches.add_routes(edit router)
   router.health("/healthz", () => true)
 }
 

@@ -162,6 +162,80 @@ test "when a customer adds two boats at once, only one gets the last of their 10
   })
 }
 
+fn rates_with_ring_at(cents: Int) -> Text {
+  admin().get("/rates").body.replace(`"ring_cents":3500`, "\"ring_cents\":{cents}")
+}
+
+test "only staff change the rates" {
+  with_server(() => {
+    ann = add_customer("ann")
+    expect ann.put("/rates", rates_with_ring_at(0)).status() == 403
+    expect admin().put("/rates", rates_with_ring_at(-1)).status() == 400
+    expect admin().put("/rates", rates_with_ring_at(4000)).status() == 200
+    expect ann.get("/rates").int_at("ring_cents") == 4000
+  })
+}
+
+test "when staff set the rates at once, one price list is left" {
+  with_server(() => {
+    lists = [rates_with_ring_at(1), rates_with_ring_at(2)]
+    expect tasks.map_index(2, i => admin().put("/rates", lists[i]).status()) == [200, 200]
+    expect lists.has(admin().get("/rates").body)
+  })
+}
+
+test "the sails that fit a boat are listed, cheapest first, and the rest say why not" {
+  with_server(() => {
+    ann = add_customer("ann")
+    _ = admin().post("/sails", sail(price: 50_000))
+    _ = admin().post("/sails", sail(edges(4000, 4272, 1500)))
+    _ = admin().post("/sails", sail(edges(7600, 8099, 2800), price: 30_000))
+    path = "/boats/{ann.post("/boats", boat()).int_at("id")}/matches"
+
+    listed = ann.get(path)
+    expect listed.int_at("total") == 2 and listed.text_at("items.0.kind") == "direct"
+    expect listed.int_at("items.0.sail_id") == 3 and listed.int_at("items.1.sail_id") == 1
+    expect ann.get("{path}?offset=1&limit=1").json_at("items") == "[{listed.json_at("items.1")}]"
+    expect ann.get("{path}?offset=9").int_at("items.size") == 0
+
+    expect ann.get("{path}/3").json_at("offer") == listed.json_at("items.0")
+    expect ann.get("{path}/2").body == `{"matches":false,"reason":"too_small"}`
+
+    _ = admin().delete("/sails/3")
+    expect ann.get(path).int_at("total") == 1 and ann.get("{path}/3").status() == 404
+    expect add_customer("bo").get(path).status() == 404
+  })
+}
+
+test "new fittings are quoted at today's rates" {
+  with_server(() => {
+    ann = add_customer("ann")
+    _ = admin().post("/sails", sail())
+    _ = ann.post("/boats", boat(more: `, "fittings": {"head": "ring"}`))
+    expect ann.get("/boats/1/matches").int_at("items.0.quote.total_cents") == 43_500
+
+    _ = admin().put("/rates", rates_with_ring_at(4000))
+    listed = ann.get("/boats/1/matches")
+    expect listed.text_at("items.0.kind") == "new_fittings"
+    expect listed.int_at("items.0.quote.price_cents") == 40_000
+    expect listed.int_at("items.0.quote.alterations.size") == 1
+    expect listed.int_at("items.0.quote.alterations.0.cost_cents") == 4000
+    expect listed.int_at("items.0.quote.total_cents") == 44_000
+  })
+}
+
+test "a stock of several batches is searched to its end" {
+  with_server(() => {
+    ann = add_customer("ann")
+    for number in 0..401 { _ = admin().post("/sails", sail(price: 1000 - number)) }
+    _ = ann.post("/boats", boat())
+
+    listed = ann.get("/boats/1/matches")
+    expect listed.int_at("total") == 401 and listed.int_at("items.size") == 50
+    expect listed.int_at("items.0.sail_id") == 401
+  })
+}
+
 fn set_up_customer(name: Str) -> Customer {
   customer = add_customer(name)
   for _ in 0..2 {
@@ -178,6 +252,8 @@ test "each route keeps customers apart" {
   set_time_limit(5m)
   access_test.run(with_server, set_up_customer, [
     :shared("/sails/*"),
-    :untested("/accounts/*"),  // Only staff can call these.
+    :shared("/rates"),
+    :shared_input("GET /boats/:id/matches/:sail_id", "sail_id"),  // The stock is everyone's.
+    :untested("/accounts/*"),                                     // Only staff can call these.
   ])
 }

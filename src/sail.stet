@@ -1,7 +1,7 @@
 // What staff record about a sail.
 import json { Json }
 import sql { Row }
-import ./shape { Edges, Point }
+import ./shape { Corner, Edge, Edges, Point }
 
 pub type Name = Text where 1 <= it.char_count() <= 100
 pub type Price = Int where 0 <= it <= 100_000_000
@@ -25,6 +25,22 @@ pub data Fittings is Json, Row {
   clew: CornerFitting,
   luff: EdgeFitting,
   foot: EdgeFitting,
+}
+
+pub fn Fittings.at(self, corner: Corner) -> CornerFitting {
+  match corner {
+    :head => @head
+    :tack => @tack
+    :clew => @clew
+  }
+}
+
+pub fn Fittings.along(self, edge: Edge) -> EdgeFitting {
+  match edge {
+    :luff => @luff
+    :leech => :plain
+    :foot => @foot
+  }
 }
 
 pub type Outline = List<Point> where 3 <= it.size <= 16

@@ -21,7 +21,7 @@ pub fn add_routes(edit router: http.Router<Text>) {
   router.change("DELETE /sails/:id", remove_sail)
 }
 
-data Stocked is Row { id: Id<Sails>, sail: Sail }
+pub data Stocked is Row { id: Id<Sails>, sail: Sail }
 
 data SailView is Json {
   id: Id<Sails>,
@@ -43,9 +43,11 @@ fn list_sails(user: SignedIn<Text>, paging: owned.Wanted<100>) -> Page<SailView>
   Page { items: page.items.map(stocked => stocked.view()), next: page.next }
 }
 
-fn show_sail(user: SignedIn<Text>, id: Id<Sails>) -> SailView {
-  error.found(db.find<Stocked>(access.sails(user), id)).view()
+pub fn find(user: SignedIn<Text>, id: Id<Sails>) -> Stocked {
+  error.found(db.find<Stocked>(access.sails(user), id))
 }
+
+fn show_sail(user: SignedIn<Text>, id: Id<Sails>) -> SailView { find(user, id).view() }
 
 fn add_sail(staff: Staff<Text>, edit tx: Tx, new: Sail) -> Created<SailView> {
   (edges, fittings) = (new.edges, new.fittings)

@@ -7,10 +7,46 @@ pub const max_length = 100_000
 
 pub type Length = Int where 1 <= it <= max_length
 
-// The luff runs from the tack to the head, the leech from the head to the clew, and the foot from
-// the tack to the clew.
+pub type Corner = head | tack | clew
+pub Corner is Json
+
+pub table Edge | start: Corner | end: Corner | opposite: Corner {
+  foot         | :tack         | :clew       | :head
+  leech        | :clew         | :head       | :tack
+  luff         | :head         | :tack       | :clew
+}
+
+pub Edge is Json
+
+// Going around a sail, this is the edge that ends where `self` starts.
+pub table Edge.previous(self) -> Edge {
+  :foot  => :luff
+  :leech => :foot
+  :luff  => :leech
+}
+
+pub fn Edge.next(self) -> Edge { @previous().previous() }
+
+pub fn Edge.other_end(self, corner: Corner) -> Corner {
+  if corner == @start { @end } else { @start }
+}
+
 pub data Edges is Json, Row { luff_mm: Length, leech_mm: Length, foot_mm: Length }
   where is_triangle(luff_mm, leech_mm, foot_mm), "can't form a triangle"
+
+pub fn Edges.of(luff_mm: Int, leech_mm: Int, foot_mm: Int) -> Edges? {
+  (luff, leech, foot) = (try Length.of(luff_mm), try Length.of(leech_mm), try Length.of(foot_mm))
+  if not is_triangle(luff, leech, foot) { return none }
+  Edges { luff_mm: luff, leech_mm: leech, foot_mm: foot }
+}
+
+pub fn Edges.length(self, edge: Edge) -> Length {
+  match edge {
+    :luff => @luff_mm
+    :leech => @leech_mm
+    :foot => @foot_mm
+  }
+}
 
 fn is_triangle(a: Length, b: Length, c: Length) -> Bool {
   claim result == (2 * max(a, max(b, c)) < a + b + c)
@@ -25,6 +61,14 @@ pub type Coordinate = Int where -max_length - 1000 <= it <= max_length + 1000
 pub data Point is Json { x_mm: Coordinate, y_mm: Coordinate }
 
 pub data Shape is Json { tack: Point, head: Point, clew: Point }
+
+pub fn Shape.corner(self, corner: Corner) -> Point {
+  match corner {
+    :head => @head
+    :tack => @tack
+    :clew => @clew
+  }
+}
 
 // Lays the triangle out, with its clew on the nearest millimetre.
 pub fn Edges.shape(self) -> Shape {
@@ -83,6 +127,17 @@ pub fn Shape.twice_area(self) -> Int { @head.y_mm * @clew.x_mm }
 pub type SquareMetres = Decimal(2)
 
 pub fn Shape.area_m2(self) -> SquareMetres { SquareMetres.units((@twice_area() + 10_000) / 20_000) }
+
+// Rounded down.
+pub fn Shape.percent_of(self, space: Shape) -> Int { 100 * @twice_area() / space.twice_area() }
+
+// Both clews were rounded to a millimetre, which mustn't turn away a sail that fits exactly.
+const fit_slack_mm = 2
+
+// The sail is hoisted with its tack at the space's tack, and its luff along the space's luff.
+pub fn Shape.fits_in(self, space: Shape) -> Bool {
+  @head.y_mm <= space.head.y_mm and space.covers(@clew, fit_slack_mm)
+}
 
 // Whether the point is inside, or no more than `slack_mm` beyond any edge.
 pub fn Shape.covers(self, point: Point, slack_mm: u8) -> Bool {

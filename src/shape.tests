@@ -1,20 +1,17 @@
 import json
+import ./samples { triangle }
 
-fn edges(luff_mm: Length, leech_mm: Length, foot_mm: Length) -> Edges {
-  Edges { luff_mm, leech_mm, foot_mm }
-}
-
-expect edges(4000, 5000, 3000).shape().clew == Point { x_mm: 3000, y_mm: 0 }
-expect edges(4000, 5000, 3000).shape().area_m2() == 6.00
+expect triangle(4000, 5000, 3000).shape().clew == Point { x_mm: 3000, y_mm: 0 }
+expect triangle(4000, 5000, 3000).shape().area_m2() == 6.00
 
 // A clew may be lower than the tack, or higher than the head.
-expect edges(11_000, 20_000, 13_000).shape().clew == Point { x_mm: 12_000, y_mm: -5000 }
-expect edges(11_000, 13_000, 20_000).shape().clew == Point { x_mm: 12_000, y_mm: 16_000 }
+expect triangle(11_000, 20_000, 13_000).shape().clew == Point { x_mm: 12_000, y_mm: -5000 }
+expect triangle(11_000, 13_000, 20_000).shape().clew == Point { x_mm: 12_000, y_mm: 16_000 }
 
 // The largest triangle, and the thinnest.
-expect edges(100_000, 100_000, 100_000).shape().clew == Point { x_mm: 86_603, y_mm: 50_000 }
-expect edges(100_000, 100_000, 1).shape().clew == Point { x_mm: 1, y_mm: 0 }
-expect edges(1, 100_000, 100_000).shape().clew == Point { x_mm: 100_000, y_mm: 1 }
+expect triangle(100_000, 100_000, 100_000).shape().clew == Point { x_mm: 86_603, y_mm: 50_000 }
+expect triangle(100_000, 100_000, 1).shape().clew == Point { x_mm: 1, y_mm: 0 }
+expect triangle(1, 100_000, 100_000).shape().clew == Point { x_mm: 100_000, y_mm: 1 }
 
 fn distance(a: Point, b: Point) -> F64 { F64(a.x_mm - b.x_mm).hypot(F64(a.y_mm - b.y_mm)) }
 
@@ -33,10 +30,32 @@ test "lengths are read only if the longest is shorter than the other two togethe
 }
 
 test "a shape covers what's inside it or within the slack, on each side" {
-  shape = edges(4000, 5000, 3000).shape()
+  shape = triangle(4000, 5000, 3000).shape()
   expect shape.covers(each(shape.tack, shape.head, shape.clew, Point { x_mm: 9, y_mm: 9 }), 0)
 
   // Each of these is 1 mm outside.
   (x_mm, y_mm) = each((-1, 2000), (1500, -1), (1501, 2000))
   expect not shape.covers(Point { x_mm, y_mm }, 0) and shape.covers(Point { x_mm, y_mm }, 1)
+}
+
+fn fits(sail: Edges, space: Edges = triangle(8000, 8544, 3000)) -> Bool {
+  sail.shape().fits_in(space.shape())
+}
+
+expect not fits(triangle(8001, 8065, 1000))
+
+// Every edge of these is shorter than the space's, but one hangs below the boom, and the other's
+// clew is high and outside the leech.
+expect not fits(triangle(7000, 8000, 2800))
+expect not fits(triangle(7000, 6000, 2900))
+
+// This foot is longer than the space's, but it rises steeply enough to stay inside.
+expect fits(triangle(8000, 4123, 4123))
+
+// The clews of these are 2 mm and 3 mm past the end of the boom.
+expect fits(triangle(8000, 8545, 3002)) and not fits(triangle(8000, 8545, 3003))
+
+test "a sail fits a space of its own shape, at the same size or larger" (sail: Edges) {
+  times = min(each(1, 2, 3, 7), max_length / max(sail.luff_mm, max(sail.leech_mm, sail.foot_mm)))
+  expect fits(sail, triangle(sail.luff_mm * times, sail.leech_mm * times, sail.foot_mm * times))
 }

@@ -1,0 +1,70 @@
+// The routes that match the stock to a customer's boat.
+import format
+import json { Json }
+import server/db
+import server/http { SignedIn }
+import server/row_ids { Id }
+import server/verbs { Verbs }
+import ./access { Boats, Sails }
+import ./boat { Boat }
+import ./boats
+import ./offer { Mismatch, Offer }
+import ./quote { Rates }
+import ./rates
+import ./sail { Name }
+import ./sails { Stocked }
+
+pub fn add_routes(edit router: http.Router<Text>) {
+  router.read("GET /boats/:id/matches", list_matches)
+  router.read("GET /boats/:id/matches/:sail_id", try_one_sail)
+}
+
+data Match is Json { sail_id: Id<Sails>, name: Name, cloth_gsm: Int, offer: format.Flat<Offer> }
+
+fn Match.new(stocked: Stocked, boat: Boat, prices: Rates) -> Match {
+  offer = format.Flat(Offer(stocked.sail, boat, prices))
+  Match { sail_id: stocked.id, name: stocked.sail.name, cloth_gsm: stocked.sail.cloth_gsm, offer }
+}
+
+type PageSize = Int where 1 <= it <= 200
+data Window is http.Query { offset: Size = 0, limit: PageSize = 50 }
+data Matches is Json { total: Int, items: List<Match> }
+
+// The stock is read in batches, so that a large loft holds neither a core nor a connection.
+const batch_size = 200
+
+fn list_matches(
+  user: SignedIn<Text>,
+  request: http.Request,
+  id: Id<Boats>,
+  window: Window,
+) -> Matches {
+  (boat, prices) = (boats.find(user, id).boat, rates.current_rates(user))
+  var found = List<Match>(), after: Text? = none
+  loop {
+    batch = db.page<Stocked>(access.sails(user), "id", db.PageRequest { after, limit: batch_size })
+    found.append(request.compute(() => matches_among(batch.items, boat, prices)))
+    after = batch.next else break
+  }
+
+  // The sort is stable, so sails that cost the same stay in the order that they were recorded.
+  found.sort_by(each => each.offer.value.quote.total_cents)
+  rest = found[min(window.offset, found.size)..]
+  Matches { total: found.size, items: copy rest.first_items(window.limit) }
+}
+
+fn matches_among(stock: [Stocked], boat: Boat, prices: Rates) -> List<Match> {
+  stock.filter_map(stocked => Match(stocked, boat, prices) catch Mismatch(_) { none })
+}
+
+// It has either the match, or the reason that there's none.
+data Verdict is Json { matches: Bool, offer: Match? = none, reason: Mismatch? = none }
+
+fn try_one_sail(user: SignedIn<Text>, id: Id<Boats>, sail_id: Id<Sails>) -> Verdict {
+  (boat, stocked) = (boats.find(user, id).boat, sails.find(user, sail_id))
+  offer = Match(stocked, boat, rates.current_rates(user)) catch Mismatch(reason) {
+    return Verdict { matches: false, reason }
+  }
+
+  Verdict { matches: true, offer }
+}
