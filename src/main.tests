@@ -224,6 +224,25 @@ test "new fittings are quoted at today's rates" {
   })
 }
 
+test "an oversized sail is listed with its cut, until staff mark an area that's in the way" {
+  with_server(() => {
+    (ann, oversized) = (add_customer("ann"), edges(9000, 9657, 3500))
+    _ = admin().post("/sails", sail(oversized))
+    _ = ann.post("/boats", boat())
+
+    listed = ann.get("/boats/1/matches")
+    expect listed.text_at("items.0.kind") == "recut"
+    expect listed.text_at("items.0.cut.kept_corner") == "tack"
+    expect listed.json_at("items.0.cut.from") == `{"edge":"foot","from_kept_corner_mm":3000}`
+    expect listed.json_at("items.0.cut.to") == `{"edge":"luff","from_kept_corner_mm":8000}`
+    expect listed.int_at("items.0.quote.total_cents") == 71_316
+
+    _ = admin().put("/sails/1", sail(oversized, areas: uncuttable([(0, 8900), (3400, 0), (0, 0)])))
+    expect ann.get("/boats/1/matches").int_at("total") == 0
+    expect ann.get("/boats/1/matches/1").text_at("reason") == "no_cut_fits"
+  })
+}
+
 test "a stock of several batches is searched to its end" {
   with_server(() => {
     ann = add_customer("ann")
@@ -236,13 +255,18 @@ test "a stock of several batches is searched to its end" {
   })
 }
 
+// The stock is everyone's, so it's there before either customer is.
+fn with_stock(scene: fn()) {
+  with_server(() => {
+    for _ in 0..2 { _ = admin().post("/sails", sail()) }
+    scene()
+  })
+}
+
 fn set_up_customer(name: Str) -> Customer {
   customer = add_customer(name)
-  for _ in 0..2 {
-    _ = admin().post("/sails", sail())
-    _ = customer.post("/boats", boat(name: name))
-  }
-
+  for _ in 0..2 { _ = customer.post("/boats", boat(name: name)) }
+  _ = customer.get("/sails")
   _ = customer.get("/boats?after={customer.get("/boats?limit=1").text_at("next")}")
   Customer { people: [customer] }
 }
@@ -250,7 +274,7 @@ fn set_up_customer(name: Str) -> Customer {
 // This finds each route by itself, and fails if one customer can see or change another's data.
 test "each route keeps customers apart" {
   set_time_limit(5m)
-  access_test.run(with_server, set_up_customer, [
+  access_test.run(with_stock, set_up_customer, [
     :shared("/sails/*"),
     :shared("/rates"),
     :shared_input("GET /boats/:id/matches/:sail_id", "sail_id"),  // The stock is everyone's.

@@ -28,7 +28,7 @@ fn Match.new(stocked: Stocked, boat: Boat, prices: Rates) -> Match {
 
 type PageSize = Int where 1 <= it <= 200
 data Window is http.Query { offset: Size = 0, limit: PageSize = 50 }
-data Matches is Json { total: Int, items: List<Match> }
+data Matches is Json { boat_name: Name, total: Int, items: List<Match> }
 
 // The stock is read in batches, so that a large loft holds neither a core nor a connection.
 const batch_size = 200
@@ -50,7 +50,7 @@ fn list_matches(
   // The sort is stable, so sails that cost the same stay in the order that they were recorded.
   found.sort_by(each => each.offer.value.quote.total_cents)
   rest = found[min(window.offset, found.size)..]
-  Matches { total: found.size, items: copy rest.first_items(window.limit) }
+  Matches { boat_name: boat.name, total: found.size, items: copy rest.first_items(window.limit) }
 }
 
 fn matches_among(stock: [Stocked], boat: Boat, prices: Rates) -> List<Match> {

@@ -1,5 +1,5 @@
 import ./boat { NeededFittings }
-import ./samples { mainsail, sample_rates, sloop, triangle }
+import ./samples { mainsail, patch, sample_rates, sloop, triangle }
 
 fn offer_for(edges: Edges, boat: Boat = sloop()) -> Offer {
   Offer(mainsail(edges), boat, sample_rates)
@@ -38,4 +38,59 @@ test "a sail has to fill as much of the space as the customer asked" {
   expect offer_for(half_height, Boat { ..sloop(), min_fill_percent: 50 }).fill_percent == 50
 }
 
-expect offer_for(triangle(9000, 9657, 3500)) fails :does_not_fit
+test "an oversized sail gets a new leech, and a new fitting at each end of it" {
+  offer = offer_for(triangle(9000, 9657, 3500))
+  expect offer.kind == :recut and offer.cut == Cut(:leech, 3000, 8000)
+  expect offer.edges == sloop().space and offer.fill_percent == 100
+  expect jobs(offer) == [
+    :cut(CutWork { edge: :leech, length_mm: 8544 }),
+    :corner_fitting(CornerWork { corner: :head, fitting: :headboard }),
+    :corner_fitting(CornerWork { corner: :clew, fitting: :ring }),
+  ]
+  expect offer.quote.total_cents == 40_000 + (6000 + 12_816) + 9000 + 3500
+}
+
+// Any of its three edges could be replaced, to leave the same sail.
+const twice_the_space = triangle(16_000, 17_088, 6000)
+
+test "of cuts that leave as much sail, the cheapest is offered" {
+  expect offer_for(twice_the_space).cut?.new_edge == Edge.foot
+}
+
+test "a much larger result wins over a cheaper one" {
+  sail = mainsail(triangle(9000, 9657, 3500))
+  offer = Offer(sail, sloop(), sample_rates)
+  new_foot = search.largest_cut(sail, sloop().space.shape(), :foot)
+  cheaper = offer_with(new_foot, sail, sloop(), sample_rates) else panic("that fits too")
+  expect cheaper.quote.total_cents < offer.quote.total_cents and cheaper.fill_percent < 99
+}
+
+test "uncuttable areas can force a new luff, which needs its slides again" {
+  long_batten = patch([(10, 12_000), (30, 12_000), (30, 7000)])
+  above_boom = patch([(2000, 10), (2000, 30), (20, 9000)])
+  offer = Offer(mainsail(twice_the_space, [long_batten, above_boom]), sloop(), sample_rates)
+  expect offer.cut?.new_edge == Edge.luff
+  expect jobs(offer).has(:edge_fitting(EdgeWork { edge: :luff, fitting: :slides, length_mm: 8000 }))
+}
+
+test "a sail isn't offered if every cut that fits would cross an uncuttable area" {
+  across = patch([(0, 8900), (3400, 0), (0, 0)])
+  sail = mainsail(triangle(9000, 9657, 3500), [across])
+  expect Offer(sail, sloop(), sample_rates) fails :no_cut_fits
+}
+
+test "a sail isn't offered if too little of it is left" {
+  tall_and_thin = triangle(20_000, 20_100, 2000)
+  expect offer_for(tall_and_thin) fails :no_cut_fits
+  expect offer_for(tall_and_thin, Boat { ..sloop(), min_fill_percent: 60 }).fill_percent == 66
+}
+
+test "any sail and boat get an offer or a reason, and a recut sail needs no second cut" (
+  edges: Edges,
+  boat: Boat,
+) {
+  open_minded = Boat { ..boat, min_cloth_gsm: 1, max_cloth_gsm: 2000 }
+  offer = offer_for(edges, open_minded) catch Mismatch(_) { return }
+  finished = Sail { ..mainsail(offer.edges), fittings: offer.fittings }
+  expect Offer(finished, open_minded, sample_rates).kind == :direct
+}

@@ -132,7 +132,7 @@ pub fn Shape.area_m2(self) -> SquareMetres { SquareMetres.units((@twice_area() +
 pub fn Shape.percent_of(self, space: Shape) -> Int { 100 * @twice_area() / space.twice_area() }
 
 // Both clews were rounded to a millimetre, which mustn't turn away a sail that fits exactly.
-const fit_slack_mm = 2
+pub const fit_slack_mm = 2
 
 // The sail is hoisted with its tack at the space's tack, and its luff along the space's luff.
 pub fn Shape.fits_in(self, space: Shape) -> Bool {
