@@ -15,7 +15,12 @@ import ./sail { Name }
 import ./sails { Stocked }
 
 pub fn add_routes(edit router: http.Router<Text>) {
-  router.read("GET /boats/:id/matches", list_matches)
+  // A thousand sails take all of a request's usual CPU time. With a time limit of its own, the
+  // route's CPU limit applies to each batch instead.
+  router.with(http.Options { time_limit: 30s }, group => {
+    group.read("GET /boats/:id/matches", list_matches)
+  })
+
   router.read("GET /boats/:id/matches/:sail_id", try_one_sail)
 }
 
@@ -31,7 +36,7 @@ data Window is http.Query { offset: Size = 0, limit: PageSize = 50 }
 data Matches is Json { boat_name: Name, total: Int, items: List<Match> }
 
 // The stock is read in batches, so that a large loft holds neither a core nor a connection.
-const batch_size = 200
+const batch_size = 50
 
 fn list_matches(
   user: SignedIn<Text>,

@@ -1,0 +1,133 @@
+#!/usr/bin/env python3
+"""Stocks the built server with many sails, some as large and detailed as it allows, and checks
+every match against geometry that's worked out here, in floats, from the edge lengths alone."""
+import http.client
+import json
+import math
+import os
+import random
+import subprocess
+import time
+from concurrent.futures import ThreadPoolExecutor
+
+ORDINARY_SAILS = int(os.environ.get("ORDINARY_SAILS", 1000))
+LARGEST_SAILS = int(os.environ.get("LARGEST_SAILS", 100))
+TOKEN = "the-admin-token-for-this-script"
+ENDS = {"luff": ("tack", "head"), "leech": ("head", "clew"), "foot": ("tack", "clew")}
+rng = random.Random(1)
+
+
+def call(method, path, body=None):
+    connection = http.client.HTTPConnection("127.0.0.1", int(os.environ["PORT"]), timeout=60)
+    headers = {"authorization": f"Bearer {TOKEN}", "content-type": "application/json"}
+    connection.request(method, path, body and json.dumps(body), headers)
+    reply = connection.getresponse()
+    text = reply.read()
+    connection.close()
+    assert reply.status < 300, (method, path, reply.status, text)
+    return json.loads(text)
+
+
+def corners(edges):
+    luff, leech, foot = edges["luff_mm"], edges["leech_mm"], edges["foot_mm"]
+    y = (luff**2 + foot**2 - leech**2) / (2 * luff)
+    return {"tack": 0j, "head": luff * 1j, "clew": complex(math.sqrt(foot**2 - y**2), y)}
+
+
+def distance_left(start, end, point):
+    return ((point - start) / (end - start)).imag * abs(end - start)
+
+
+def random_edges(luff):
+    foot = int(luff * rng.uniform(0.3, 0.45))
+    leech = abs(luff - foot * 1j ** rng.uniform(0.85, 1.03))
+    return {"luff_mm": luff, "leech_mm": round(leech), "foot_mm": foot}
+
+
+def random_area(edges, point_count):
+    shape, weights = corners(edges), [rng.uniform(0.1, 1) for _ in range(3)]
+    centre = sum(corner * weight for corner, weight in zip(shape.values(), weights)) / sum(weights)
+    ring = [centre + edges["foot_mm"] / 50 * 1j ** (4 * n / point_count) for n in range(point_count)]
+    outline = [{"x_mm": round(point.real), "y_mm": round(point.imag)} for point in ring]
+    return {"name": "patch", "uncuttable": True, "outline": outline}
+
+
+def add_sail(luff, area_count, point_count):
+    edges = random_edges(luff)
+    return call("POST", "/sails", {
+        "name": "sail", "price_cents": rng.randrange(100_000_001), "cloth_gsm": 280, "edges": edges,
+        "fittings": {"head": "ring", "tack": "ring", "clew": "ring", "luff": "slides", "foot": "plain"},
+        "reinforced_areas": [random_area(edges, point_count) for _ in range(area_count)],
+    })
+
+
+def check_cut(cut, finished, sail):
+    shape, marks = corners(sail["edges"]), []
+    kept = shape[cut["kept_corner"]]
+    for mark in cut["from"], cut["to"]:
+        (far,) = [shape[end] for end in ENDS[mark["edge"]] if end != cut["kept_corner"]]
+        along, whole = mark["from_kept_corner_mm"], sail["edges"][mark["edge"] + "_mm"]
+        assert 0 < along <= whole and finished[mark["edge"] + "_mm"] == along
+        marks.append(kept + (far - kept) * along / whole)
+
+    assert abs(abs(marks[0] - marks[1]) - finished[cut["new_edge"] + "_mm"]) <= 0.5001
+    for area in sail["reinforced_areas"]:
+        gaps = [distance_left(*marks, complex(p["x_mm"], p["y_mm"])) for p in area["outline"]]
+        assert min(gaps) > 4 or max(gaps) < -4, (cut, area)
+
+
+def check_match(match, sail, boat):
+    quote, space, finished = match["quote"], corners(boat["space"]), corners(match["edges"])
+    costs = [line["cost_cents"] for line in quote["alterations"]]
+    assert quote["total_cents"] == sail["price_cents"] + sum(costs)
+    assert match["fittings"]["luff"] == "hanks"
+
+    # The server allows 2 mm, between two clews that it has rounded.
+    assert match["edges"]["luff_mm"] <= boat["space"]["luff_mm"]
+    assert distance_left(space["tack"], space["clew"], finished["clew"]) > -3.5
+    assert distance_left(space["clew"], space["head"], finished["clew"]) > -3.5
+    if match["kind"] == "recut":
+        check_cut(match["cut"], match["edges"], sail)
+    else:
+        assert match["edges"] == sail["edges"]
+
+
+def check_boat(luff, stock):
+    boat = call("POST", "/boats", {
+        "name": "boat", "space": random_edges(luff), "min_fill_percent": 1, "fittings": {"luff": "hanks"},
+    })
+    path = f"/boats/{boat['id']}/matches?limit=200"
+    started = time.monotonic()
+    total = call("GET", path)["total"]
+    print(f"A {luff} mm luff has {total} matches, found in {time.monotonic() - started:.2f} s")
+
+    with ThreadPoolExecutor(6) as pool:
+        pages = pool.map(lambda at: call("GET", f"{path}&offset={at}"), range(0, total, 200))
+    matches = [match for page in pages for match in page["items"]]
+    totals = [match["quote"]["total_cents"] for match in matches]
+    assert len({match["sail_id"] for match in matches}) == total and totals == sorted(totals)
+    assert any(match["kind"] == "recut" for match in matches)
+    for match in matches:
+        check_match(match, stock[match["sail_id"]], boat)
+
+
+def wait_until_ready():
+    for _ in range(300):
+        try:
+            return call("GET", "/rates")
+        except ConnectionError:
+            time.sleep(0.1)
+    raise SystemExit("The server didn't start.")
+
+
+with open("server.log", "w") as log:
+    server = subprocess.Popen([os.environ["PROGRAM"]], env={**os.environ, "ADMIN_TOKEN": TOKEN}, stderr=log)
+try:
+    wait_until_ready()
+    sails = [add_sail(rng.randrange(5000, 16_000), 6, 4) for _ in range(ORDINARY_SAILS)]
+    sails += [add_sail(88_000, 32, 16) for _ in range(LARGEST_SAILS)]
+    for luff in 8000, 70_000:
+        check_boat(luff, {sail["id"]: sail for sail in sails})
+finally:
+    server.terminate()
+    server.wait()
