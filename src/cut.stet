@@ -2,9 +2,11 @@
 //
 // To leave a triangle, a cut has to keep one corner and replace the edge opposite it. So it's given
 // by two marks, which a sailmaker measures from that corner along the edges that meet there.
+part cut_safety
+
 import json { Json }
-import ./sail { Sail }
-import ./shape { Corner, Edge, Edges, Length, Point }
+import ./sail { ReinforcedArea, Sail }
+import ./shape { Corner, Edge, Edges, Length, Point, Shape }
 
 // A cut stays this far from an uncuttable area, which also covers the rounding of the sail's clew.
 pub const clearance_mm = 5
@@ -34,9 +36,16 @@ pub fn Cut.new(new_edge: Edge, from_mm: Length, to_mm: Length) -> Cut {
 // Returns the edges that the cut leaves. It's none if a mark is past the end of its edge, if the
 // cut comes too near an uncuttable area, or if what's left is too thin to measure as a triangle.
 pub fn Cut.applied_to(self, sail: Sail) -> Edges? {
+  claim if result is some(left) {
+    left.length(@from.edge) == @from.from_kept_corner_mm
+      and left.length(@to.edge) == @to.from_kept_corner_mm
+  }
+
+  claim if result is not none { is_safe(self, sail, sail.edges.shape()) }
+
   if not @is_marked_on(sail.edges) { return none }
 
-  line = @line_on(sail.edges)
+  line = @line_on(sail.edges, sail.edges.shape())
   for area in sail.reinforced_areas.value {
     if area.uncuttable and not line.clears(area.outline) { return none }
   }
@@ -66,8 +75,12 @@ fn Cut.length_on(self, edges: Edges) -> Int {
 // A mark falls between whole millimetres, so it's kept exactly, as x / scale and y / scale.
 data Position { x: Int, y: Int, scale: Int }
 
-fn Cut.position_of(self, mark: Mark, edges: Edges) -> Position {
-  outline = edges.shape()
+fn Cut.position_of(self, mark: Mark, edges: Edges, outline: Shape) -> Position {
+  claim marked(mark, @kept_corner, edges, outline) is Spot { x, y, scale }
+    and result.x == x
+    and result.y == y
+    and result.scale == scale
+
   (near, far) = (outline.corner(@kept_corner), outline.corner(mark.edge.other_end(@kept_corner)))
   (along, scale) = (mark.from_kept_corner_mm, edges.length(mark.edge))
   Position {
@@ -80,8 +93,14 @@ fn Cut.position_of(self, mark: Mark, edges: Edges) -> Position {
 // The points where a × x + b × y + c is 0.
 data Line { a: Int, b: Int, c: i128 }
 
-fn Cut.line_on(self, edges: Edges) -> Line {
-  (from, to) = (@position_of(@from, edges), @position_of(@to, edges))
+fn Cut.line_on(self, edges: Edges, outline: Shape) -> Line {
+  claim is_line_through(
+    result,
+    marked(@from, @kept_corner, edges, outline),
+    marked(@to, @kept_corner, edges, outline),
+  )
+
+  (from, to) = (@position_of(@from, edges, outline), @position_of(@to, edges, outline))
   Line {
     a: from.y * to.scale - to.y * from.scale,
     b: to.x * from.scale - from.x * to.scale,
@@ -92,6 +111,10 @@ fn Cut.line_on(self, edges: Edges) -> Line {
 // A cut runs right across the sail, so it misses an area only if that is all on one side of it. It
 // may be either side, since an area can go with the offcut.
 fn Line.clears(self, outline: [Point]) -> Bool {
+  claim every from: Spot, to: Spot {
+    if is_line_through(self, from, to) { result == is_clear(from, to, outline) }
+  }
+
   margin = clearance_mm * (@a.abs() + @b.abs())
   outline.all(point => @side_of(point) > margin) or outline.all(point => @side_of(point) < -margin)
 }

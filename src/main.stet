@@ -4,6 +4,8 @@
 // What must never happen, and what stops it:
 // - A sail is stocked whose edges can't form a triangle. `shape.Edges` can't hold such lengths, and
 //   the table has a constraint too.
+// - A recut sail goes outside its old outline, or its cut crosses an uncuttable area. Each cut has
+//   to pass `Cut.applied_to`, and cut_safety.stet proves that it then does neither.
 // - A quote differs from the sail's price plus its alterations. That's a claim on `quote.Quote`.
 // - A customer changes the stock or the rates, or reaches another's boat. A statement can only name
 //   a table through access.stet, and main.tests tries each route.
