@@ -7,6 +7,8 @@
 // - A recut sail goes outside its old outline, or its cut crosses an uncuttable area. Each cut has
 //   to pass `Cut.applied_to`, and cut_safety.stet proves that it then does neither.
 // - A quote differs from the sail's price plus its alterations. That's a claim on `quote.Quote`.
+// - A sail is offered that doesn't fit, or with work left off its quote. Those are claims on
+//   `Offer.new`.
 // - A customer changes the stock or the rates, or reaches another's boat. A statement can only name
 //   a table through access.stet, and main.tests tries each route.
 

@@ -24,6 +24,16 @@ pub type Mismatch = cloth_too_light | cloth_too_heavy | too_small | no_cut_fits
 pub Mismatch is Json
 
 pub fn Offer.new(sail: Sail, boat: Boat, rates: Rates) -> Offer {
+  claim if succeeds { is_honest(result, sail, boat) }
+  claim if succeeds { boat.min_cloth_gsm <= sail.cloth_gsm <= boat.max_cloth_gsm }
+  claim if succeeds { suits(result.edges, boat) }
+  claim if succeeds and result.cut is some(made) { made.applied_to(sail) == result.edges }
+
+  // A sail that fits as it is always gets an offer, and is never cut.
+  claim if boat.min_cloth_gsm <= sail.cloth_gsm <= boat.max_cloth_gsm and suits(sail.edges, boat) {
+    succeeds and result.cut is none
+  }
+
   if sail.cloth_gsm < boat.min_cloth_gsm { fail Mismatch.cloth_too_light }
   if sail.cloth_gsm > boat.max_cloth_gsm { fail Mismatch.cloth_too_heavy }
 
@@ -38,9 +48,61 @@ pub fn Offer.new(sail: Sail, boat: Boat, rates: Rates) -> Offer {
   best_of(recuts) else fail Mismatch.no_cut_fits
 }
 
+fn suits(edges: Edges, boat: Boat) -> Bool {
+  (finished, space) = (edges.shape(), boat.space.shape())
+  finished.fits_in(space) and finished.percent_of(space) >= boat.min_fill_percent
+}
+
+// The offer is at the sail's own price, has the fittings that the boat needs, and lists all of the
+// work that it takes to get there, and no other.
+spec fn is_honest(offer: Offer, sail: Sail, boat: Boat) -> Bool {
+  (needed, fitted) = (boat.fittings, offer.fittings)
+  listed = offer.quote.alterations.map(line => line.work.value)
+  offer.quote.price_cents == sail.price_cents
+    and (offer.cut is not none or offer.edges == sail.edges)
+    and (offer.kind == :direct) == listed.is_empty()
+    and (needed.head is none or needed.head == fitted.head)
+    and (needed.tack is none or needed.tack == fitted.tack)
+    and (needed.clew is none or needed.clew == fitted.clew)
+    and (needed.luff is none or needed.luff == fitted.luff)
+    and (needed.foot is none or needed.foot == fitted.foot)
+    and every job: Work {
+      listed.count_of(job)
+        == if is_needed(job, sail.fittings, fitted, offer.cut?.new_edge, offer.edges) {
+          1
+        } else {
+          0
+        }
+    }
+}
+
+spec fn is_needed(
+  job: Work,
+  had: Fittings,
+  wanted: Fittings,
+  new_edge: Edge?,
+  edges: Edges,
+) -> Bool {
+  match job {
+    :cut(work) => new_edge == work.edge and work.length_mm == edges.length(work.edge)
+    :corner_fitting(work) => {
+      is_cut_off = new_edge is some(edge) and (work.corner == edge.start or work.corner == edge.end)
+      work.fitting == wanted.at(work.corner) and (is_cut_off or work.fitting != had.at(work.corner))
+    }
+    :edge_fitting(work) => {
+      present = if new_edge == work.edge { :plain } else { had.along(work.edge) }
+      work.fitting == wanted.along(work.edge)
+        and work.fitting != present
+        and work.length_mm == edges.length(work.edge)
+    }
+  }
+}
+
 // The largest, unless a cheaper one is within 1% of its area. Nobody wants to pay for a new luff to
 // gain a few square centimetres.
 fn best_of(recuts: [Offer]) -> Offer? {
+  claim if result is some(best) { recuts.has(best) }
+
   largest = try recuts.map(offer => offer.twice_area()).max()
   near_largest = recuts.filter(offer => 100 * offer.twice_area() >= 99 * largest)
   near_largest.min_by(offer => offer.quote.total_cents)
@@ -50,10 +112,15 @@ fn Offer.twice_area(self) -> Int { @edges.shape().twice_area() }
 
 // Every offer is made here, and nothing that the search says about its cut is taken on trust.
 fn offer_with(cut: Cut?, sail: Sail, boat: Boat, rates: Rates) -> Offer? {
+  claim if result is some(offer) {
+    offer.cut == cut and is_honest(offer, sail, boat) and suits(offer.edges, boat)
+  }
+
+  claim if result is some(offer) and cut is some(made) { made.applied_to(sail) == offer.edges }
+  claim if cut is none and suits(sail.edges, boat) { result is not none }
+
   edges = if cut is some(made) { try made.applied_to(sail) } else { sail.edges }
-  (finished, space) = (edges.shape(), boat.space.shape())
-  fill_percent = finished.percent_of(space)
-  if not finished.fits_in(space) or fill_percent < boat.min_fill_percent { return none }
+  if not suits(edges, boat) { return none }
 
   fittings = boat.fittings.or_else(sail.fittings)
   work = work_needed(sail.fittings, fittings, cut?.new_edge, edges)
@@ -61,8 +128,8 @@ fn offer_with(cut: Cut?, sail: Sail, boat: Boat, rates: Rates) -> Offer? {
     kind: if cut is not none { :recut } else if work.is_empty() { :direct } else { :new_fittings },
     cut,
     edges,
-    area_m2: finished.area_m2(),
-    fill_percent,
+    area_m2: edges.shape().area_m2(),
+    fill_percent: edges.shape().percent_of(boat.space.shape()),
     fittings,
     quote: Quote(sail.price_cents, work, rates),
   }
@@ -70,6 +137,12 @@ fn offer_with(cut: Cut?, sail: Sail, boat: Boat, rates: Rates) -> Offer? {
 
 // A cut leaves a plain edge, with a bare corner at each end.
 fn work_needed(had: Fittings, wanted: Fittings, new_edge: Edge?, edges: Edges) -> List<Work> {
+  claim every job: Work {
+    result.count_of(job) == if is_needed(job, had, wanted, new_edge, edges) { 1 } else { 0 }
+  }
+
+  claim if new_edge is not none { not result.is_empty() }
+
   var work = List<Work>()
   if new_edge is some(edge) {
     work.push(:cut(CutWork { edge, length_mm: edges.length(edge) }))

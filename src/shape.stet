@@ -136,7 +136,28 @@ pub const fit_slack_mm = 2
 
 // The sail is hoisted with its tack at the space's tack, and its luff along the space's luff.
 pub fn Shape.fits_in(self, space: Shape) -> Bool {
+  claim if result { is_inside(self, space, 2) }
+  claim if is_inside(self, space, 0) { result }
+
   @head.y_mm <= space.head.y_mm and space.covers(@clew, fit_slack_mm)
+}
+
+spec fn is_inside(sail: Shape, space: Shape, slack_mm: Int) -> Bool {
+  sail.head.y_mm <= space.head.y_mm
+    and is_at_most_right_of(space.tack, space.clew, sail.clew, slack_mm)
+    and is_at_most_right_of(space.clew, space.head, sail.clew, slack_mm)
+    and is_at_most_right_of(space.head, space.tack, sail.clew, slack_mm)
+}
+
+// A point's distance from a line is twice the area of the triangle that they make, over its base.
+spec fn is_at_most_right_of(a: Point, b: Point, point: Point, distance_mm: Int) -> Bool {
+  twice_area = twice_signed_area(a, b, point)
+  base_squared = square(b.x_mm - a.x_mm) + square(b.y_mm - a.y_mm)
+  twice_area >= 0 or distance_mm > 0 and square(twice_area) <= square(distance_mm) * base_squared
+}
+
+spec fn twice_signed_area(a: Point, b: Point, c: Point) -> Int {
+  a.x_mm * (b.y_mm - c.y_mm) + b.x_mm * (c.y_mm - a.y_mm) + c.x_mm * (a.y_mm - b.y_mm)
 }
 
 // Whether the point is inside, or no more than `slack_mm` beyond any edge.
@@ -148,7 +169,18 @@ pub fn Shape.covers(self, point: Point, slack_mm: u8) -> Bool {
 
 // The slack is measured along x or y, whichever is shorter, so the true distance is never more.
 fn is_left_of(from: Point, to: Point, point: Point, slack_mm: u8) -> Bool {
+  claim if result { is_at_most_right_of(from, to, point, slack_mm) }
+  claim if twice_signed_area(from, to, point) >= 0 { result }
+
   (across, up) = (to.x_mm - from.x_mm, to.y_mm - from.y_mm)
   turn = across * (point.y_mm - from.y_mm) - up * (point.x_mm - from.x_mm)
+  prove turn == twice_signed_area(from, to, point)
+  proof longer_side_is_within_length(turn, slack_mm, across, up)
   turn + slack_mm * max(across.abs(), up.abs()) >= 0
+}
+
+proof fn longer_side_is_within_length(turn: Int, slack: Size, across: Int, up: Int) {
+  claim if -slack * max(across.abs(), up.abs()) <= turn < 0 {
+    square(turn) <= square(slack) * (square(across) + square(up))
+  }
 }
