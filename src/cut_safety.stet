@@ -70,9 +70,12 @@ pub proof fn stays_within_outline(cut: Cut, sail: Sail, outline: Shape, weights:
   kept = spot(outline.corner(cut.kept_corner))
   from = marked(cut.from, cut.kept_corner, sail.edges, outline)
   to = marked(cut.to, cut.kept_corner, sail.edges, outline)
-  corner_is_within(outline, cut.kept_corner)
+
+  // Both marks are on the outline.
   mark_is_within(cut.from, cut.kept_corner, sail.edges, outline)
   mark_is_within(cut.to, cut.kept_corner, sail.edges, outline)
+
+  // A triangle is convex, so it has all that lies between them and the kept corner.
   outline_is_convex(outline, kept, weights.a, from, weights.b)
   outline_is_convex(outline, between(kept, weights.a, from, weights.b), 1, to, weights.c)
 }
@@ -165,11 +168,6 @@ proof fn turn_is_linear(from: Spot, to: Spot, a: Spot, a_weight: Int, b: Spot, b
     == a_weight * turn(from, to, a) + b_weight * turn(from, to, b)
 }
 
-proof fn corner_is_within(outline: Shape, corner: Corner) {
-  require is_laid_out(outline)
-  claim is_within(outline, spot(outline.corner(corner)))
-}
-
 proof fn outline_is_convex(outline: Shape, a: Spot, a_weight: Int, b: Spot, b_weight: Int) {
   require is_within(outline, a), is_within(outline, b), a_weight >= 0, b_weight >= 0
   claim is_within(outline, between(a, a_weight, b, b_weight))
@@ -185,8 +183,6 @@ proof fn mark_is_within(mark: Mark, kept: Corner, edges: Edges, outline: Shape) 
   claim is_within(outline, marked(mark, kept, edges, outline))
 
   (far, along) = (mark.edge.other_end(kept), mark.from_kept_corner_mm)
-  corner_is_within(outline, kept)
-  corner_is_within(outline, far)
   rest = edges.length(mark.edge) - along
   outline_is_convex(outline, spot(outline.corner(kept)), rest, spot(outline.corner(far)), along)
 }
@@ -197,7 +193,6 @@ proof fn nearby_is_on_same_side(from: Spot, to: Spot, point: Point, corner: Poin
 
   (a, b) = (from.y * to.scale - to.y * from.scale, to.x * from.scale - from.x * to.scale)
   (aft, up) = (point.x_mm - corner.x_mm, point.y_mm - corner.y_mm)
-  prove turn(from, to, spot(point)) - turn(from, to, spot(corner)) == a * aft + b * up
   small_multiple(a, aft)
   small_multiple(b, up)
 }
@@ -247,8 +242,6 @@ proof fn line_has_only_its_points(
   claim not is_same_place(place, between(from, from_weight, to, to_weight))
 
   on_line = between(from, from_weight, to, to_weight)
-  turn_is_linear(from, to, from, from_weight, to, to_weight)
-  prove turn(from, to, on_line) == 0
   prove on_line.scale > 0
   prove turn(from, to, place) * on_line.scale - turn(from, to, on_line) * place.scale
     == (from.y * to.scale - to.y * from.scale) * (place.x * on_line.scale - on_line.x * place.scale)

@@ -108,9 +108,7 @@ pub fn nearest_root(numerator: i128, denominator: Int) -> Int {
   claim is_nearest_root(result, numerator, denominator)
 
   quadruple = Int(4 * numerator / denominator)
-  root = (quadruple.isqrt() + 1) / 2
-  prove square(max(2 * root - 1, 0)) <= quadruple < square(2 * root + 1)
-  root
+  (quadruple.isqrt() + 1) / 2
 }
 
 pub spec fn is_nearest_root(root: Int, numerator: Int, denominator: Int) -> Bool {
@@ -174,7 +172,6 @@ fn is_left_of(from: Point, to: Point, point: Point, slack_mm: u8) -> Bool {
 
   (across, up) = (to.x_mm - from.x_mm, to.y_mm - from.y_mm)
   turn = across * (point.y_mm - from.y_mm) - up * (point.x_mm - from.x_mm)
-  prove turn == twice_signed_area(from, to, point)
   proof longer_side_is_within_length(turn, slack_mm, across, up)
   turn + slack_mm * max(across.abs(), up.abs()) >= 0
 }
