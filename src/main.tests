@@ -4,7 +4,7 @@ import keys { FakeKeys }
 import tasks
 import server/access_test { Customer }
 import server/db { Schema }
-import server/scenarios { TestClient, anonymous, as_user }
+import server/scenarios { TestClient, anonymous, as_user, kill, start }
 import server/test_db
 
 with scenarios
@@ -83,6 +83,33 @@ test "a sail whose edges can't form a triangle is refused" {
     expect admin().post("/sails", sail(price: -1)).status() == 400
     expect test_db.rows("select id from sail").is_empty()
     expect admin().post("/sails", sail(edges(8000, 5001, 3000))).status() == 201
+  })
+}
+
+test "the database refuses such a sail too" {
+  with_server(() => {
+    _ = admin().post("/sails", sail())
+    with db.Pool = db.new_pool(), db.Db = test_db.of_scene() {
+      db.transaction(tx => tx.execute(db.unchecked("update sail set leech_mm = 10999")))
+      expect db.transaction(
+        tx => tx.execute(db.unchecked("update sail set leech_mm = 11000"))
+      ) fails _
+    }
+
+    expect admin().get("/sails/1").int_at("edges.leech_mm") == 10_999
+  })
+}
+
+test "the stock, the boats and the rates outlast a restart" {
+  with_server(() => {
+    ann = add_customer("ann")
+    _ = admin().post("/sails", sail(edges(9000, 9657, 3500)))
+    _ = admin().put("/rates", rates_with_ring_at(4000))
+    _ = ann.post("/boats", boat())
+
+    kill()
+    start([])
+    expect ann.get("/boats/1/matches").int_at("items.0.quote.total_cents") == 71_816
   })
 }
 

@@ -94,3 +94,19 @@ test "any sail and boat get an offer or a reason, and a recut sail needs no seco
   finished = Sail { ..mainsail(offer.edges), fittings: offer.fittings }
   expect Offer(finished, open_minded, sample_rates).kind == :direct
 }
+
+test "no size of sail, boat or rate overflows, with an uncuttable patch in each corner" (
+  edges: Edges,
+  space: Edges,
+  rates: Rates,
+) {
+  outline = edges.shape()
+  patches = Corner.all.map(corner => {
+    point = outline.corner(corner)
+    patch([(point.x_mm, point.y_mm), (point.x_mm + 9, point.y_mm), (point.x_mm, point.y_mm + 9)])
+  })
+
+  boat = Boat { name: "any", space, min_fill_percent: 1 }
+  offer = Offer(mainsail(edges, patches), boat, rates) catch Mismatch(_) { return }
+  expect offer.quote.total_cents >= 40_000
+}
