@@ -6,7 +6,7 @@
 - **How small may a matching sail be?** The spec doesn't say, and any sail fits if enough is cut off.
   So each boat gives the least share of its space that a sail must fill, which is 70% by default.
 - **Which cut is offered, when several would do?** The one that leaves the most sail, even if a
-  smaller result would be cheaper.
+  clearly smaller result would be cheaper.
 - **Should customers sign themselves up?** For now staff add each account, and hand out its token.
 
 ## Rules that must always hold
@@ -16,3 +16,26 @@
 4. Each quote equals the sail's price plus its listed alterations.
 5. A sail that's offered for my boat fits it, once the listed work is done.
 6. Only staff change the stock and the prices, and no other customer sees or changes my boats.
+
+## Other rules
+- Lengths are whole millimetres, from 1 mm to 100 m. Edges that lie flat, such as 3, 5 and 8 m, aren't
+  a triangle. A boat's space has to be one too.
+- Edges are straight: roach and luff curve aren't recorded. Nor is whether a sail is a main or a jib.
+- A sail with three short enough edges still doesn't fit if its clew is below or behind the space.
+- A cut has to leave a triangle, so it keeps one corner and replaces the opposite edge.
+- A sail that fits uncut is never offered with a cut.
+- A cut's two ends need new corner fittings, even if it starts at an old corner. A new luff or foot
+  needs its fitting again. Each is like the old one, unless the boat asks for another.
+- An uncuttable area may be removed whole, with the offcut. An area that isn't uncuttable changes
+  neither the cut nor its cost.
+- A reinforced area is a polygon of 3 to 16 points, and a sail has up to 32. It's refused if a point
+  is more than about 2 cm off the sail.
+- The best cut is found for each of the three edges. Of those within 1% of the largest in area, the
+  cheapest is offered.
+- Money is in cents of the loft's one currency, and no price or rate is over 100,000,000. Work that's
+  charged by length is rounded to the nearest cent on each line.
+- A new database starts with sample rates, which staff should replace.
+- A quote is worked out afresh from today's stock and rates. It isn't saved and reserves nothing.
+  Staff delete a sail when it's sold.
+- Matches that cost the same are in the order that their sails were recorded.
+- A customer may have 100 boats. Staff can't see them.
