@@ -29,7 +29,8 @@
 - An uncuttable area may be removed whole, with the offcut. An area that isn't uncuttable changes
   neither the cut nor its cost.
 - A reinforced area is a polygon of 3 to 16 points, and a sail has up to 32. It's refused if a point
-  is more than about 2 cm off the sail.
+  is more than 25 mm off the sail, at an edge or a corner. Past a slanting edge the limit is less,
+  but at least 17 mm. A sail that was saved with an area further past a corner stays in stock.
 - The best cut is found for each of the three edges. Of those within 1% of the largest in area, the
   cheapest is offered.
 - Money is in cents of the loft's one currency, and no price or rate is over 100,000,000. Work that's

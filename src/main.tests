@@ -162,6 +162,51 @@ test "a sail's fittings and reinforced areas are kept, and an area has to be on 
   })
 }
 
+test "an area may be 25 mm past an edge or a corner, and no more" {
+  with_server(() => {
+    _ = admin().post("/sails", sail())
+    for (near, far) in [
+      ((-25, 4000), (-26, 4000)),    // the luff
+      ((1500, -25), (1500, -26)),    // the foot
+      ((1525, 4000), (1526, 4000)),  // the leech
+      ((0, 8025), (0, 8026)),        // the head
+      ((-15, -20), (-15, -21)),      // the tack
+      ((3020, -15), (3021, -15)),    // the clew
+      ((-7, 8024), (-25, 8130)),     // This is within 25 mm of the luff's line and the leech's.
+    ] {
+      allowed = sail(areas: uncuttable([(100, 100), (200, 100), near]))
+      expect admin().post("/sails", allowed).status() == 201
+      expect admin().put("/sails/1", allowed).status() == 200
+
+      mistyped = sail(areas: uncuttable([(100, 100), (200, 100), far]))
+      for refused in [admin().post("/sails", mistyped), admin().put("/sails/1", mistyped)] {
+        expect refused.status() == 400 and refused.contains("off the sail")
+      }
+    }
+  })
+}
+
+test "a sail that an earlier build saved with an area past its head is still matched and corrected" {
+  with_server(() => {
+    ann = add_customer("ann")
+    _ = admin().post("/sails", sail(areas: uncuttable([(0, 7500), (100, 7500), (-25, 7777)])))
+    _ = ann.post("/boats", boat())
+    with db.Pool = db.new_pool(), db.Db = test_db.of_scene() {
+      db.transaction(
+        tx => tx.execute(
+          db.unchecked(
+            "update sail set reinforced_areas = replace(reinforced_areas::text, '7777', '8130')::jsonb"
+          )
+        )
+      )
+    }
+
+    expect ann.get("/sails").int_at("items.0.reinforced_areas.0.outline.2.y_mm") == 8130
+    expect ann.get("/boats/1/matches").int_at("total") == 1
+    expect admin().put("/sails/1", sail()).status() == 200
+  })
+}
+
 test "a customer enters, corrects and removes a boat" {
   with_server(() => {
     ann = add_customer("ann")

@@ -1,4 +1,5 @@
 // What staff record about a sail.
+import format
 import json { Json }
 import sql { Row }
 import ./shape { Corner, Edge, Edges, Point }
@@ -59,11 +60,21 @@ pub data Sail is Json, Row {
   reinforced_areas: json.AsText<ReinforcedAreas>,
 } where are_on_sail(reinforced_areas.value, edges), "a reinforced area is off the sail"
 
-// An area along an edge may be measured this far past it.
+// What staff may record. Earlier builds let in an area that's well past a sharp corner, and one
+// such row would make the whole stock unreadable if `Sail` itself had this rule.
+pub data NewSail is Json { sail: format.Flat<Sail> }
+  where areas_are_near(sail.value), "a reinforced area is off the sail"
+
+// An area at an edge or a corner may be measured this far past it.
 const overhang_mm = 25
 
 // An area that's off the sail was probably mistyped, and the real one would then go unprotected.
 fn are_on_sail(areas: [ReinforcedArea], edges: Edges) -> Bool {
   outline = edges.shape()
   areas.all(area => area.outline.all(point => outline.covers(point, overhang_mm)))
+}
+
+fn areas_are_near(sail: Sail) -> Bool {
+  (areas, outline) = (sail.reinforced_areas.value, sail.edges.shape())
+  areas.all(area => area.outline.all(point => outline.comes_near(point, overhang_mm)))
 }

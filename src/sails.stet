@@ -10,7 +10,7 @@ import server/row
 import server/row_ids { Id }
 import server/verbs { Verbs }
 import ./access { Sails }
-import ./sail { Sail }
+import ./sail { NewSail, Sail }
 import ./shape { Shape, SquareMetres }
 
 pub fn add_routes(edit router: http.Router<Text>) {
@@ -49,7 +49,8 @@ pub fn find(user: SignedIn<Text>, id: Id<Sails>) -> Stocked {
 
 fn show_sail(user: SignedIn<Text>, id: Id<Sails>) -> SailView { find(user, id).view() }
 
-fn add_sail(staff: Staff<Text>, edit tx: Tx, new: Sail) -> Created<SailView> {
+fn add_sail(staff: Staff<Text>, edit tx: Tx, sent: NewSail) -> Created<SailView> {
+  new = sent.sail.value
   (edges, fittings) = (new.edges, new.fittings)
   added = tx.execute_one<Stocked>("""
     insert into {access.sails_for_staff(staff)}
@@ -64,9 +65,9 @@ fn add_sail(staff: Staff<Text>, edit tx: Tx, new: Sail) -> Created<SailView> {
   Created(row.required(added).view())
 }
 
-fn correct_sail(staff: Staff<Text>, edit tx: Tx, id: Id<Sails>, new: Sail) -> SailView {
+fn correct_sail(staff: Staff<Text>, edit tx: Tx, id: Id<Sails>, sent: NewSail) -> SailView {
   stock = access.sails_for_staff(staff)
-  corrected = Stocked { id, sail: new }
+  corrected = Stocked { id, sail: sent.sail.value }
   tx.save(stock, error.found(tx.find<Stocked>(stock, id)), corrected)
   corrected.view()
 }

@@ -158,7 +158,31 @@ spec fn twice_signed_area(a: Point, b: Point, c: Point) -> Int {
   a.x_mm * (b.y_mm - c.y_mm) + b.x_mm * (c.y_mm - a.y_mm) + c.x_mm * (a.y_mm - b.y_mm)
 }
 
-// Whether the point is inside, or no more than `slack_mm` beyond any edge.
+// Whether the point is inside, or no more than `distance_mm` from the outline.
+pub fn Shape.comes_near(self, point: Point, distance_mm: u8) -> Bool {
+  @covers(point, 0)
+    or is_near_edge(@tack, @clew, point, distance_mm)
+    or is_near_edge(@clew, @head, point, distance_mm)
+    or is_near_edge(@head, @tack, point, distance_mm)
+}
+
+// The edge's nearest point is one of its ends, or else is square to the given point.
+fn is_near_edge(from: Point, to: Point, point: Point, distance_mm: u8) -> Bool {
+  (across, up) = (to.x_mm - from.x_mm, to.y_mm - from.y_mm)
+  (x, y) = (point.x_mm - from.x_mm, point.y_mm - from.y_mm)
+  (along, whole) = (x * across + y * up, across * across + up * up)
+  limit = Int(distance_mm) * distance_mm
+  if along <= 0 { return x * x + y * y <= limit }
+  if along >= whole {
+    return (x - across) * (x - across) + (y - up) * (y - up) <= limit
+  }
+
+  turn = i128(across * y - up * x)
+  turn * turn <= limit * whole
+}
+
+// Whether the point is inside, or no more than `slack_mm` beyond any edge's line. Past a sharp
+// corner, that's true of points that are much further than that from the outline.
 pub fn Shape.covers(self, point: Point, slack_mm: u8) -> Bool {
   is_left_of(@tack, @clew, point, slack_mm)
     and is_left_of(@clew, @head, point, slack_mm)

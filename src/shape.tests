@@ -38,6 +38,48 @@ test "a shape covers what's inside it or within the slack, on each side" {
   expect not shape.covers(Point { x_mm, y_mm }, 0) and shape.covers(Point { x_mm, y_mm }, 1)
 }
 
+test "the distance past a corner is measured from the corner, however sharp that is" {
+  shape = triangle(20_000, 20_100, 2000).shape()
+  (x_mm, y_mm, is_near) = each(
+    (0, 20_025, true),
+    (0, 20_026, false),
+    (-15, 20_020, true),
+    (-16, 20_020, false),
+    (-25, 20_490, false),
+    (-15, -20, true),
+    (-15, -21, false),
+    (2025, 0, true),
+    (2026, 0, false),
+  )
+  expect shape.comes_near(Point { x_mm, y_mm }, 25) == is_near
+}
+
+fn distance_to_edge(from: Point, to: Point, point: Point) -> F64 {
+  (across, up) = (F64(to.x_mm - from.x_mm), F64(to.y_mm - from.y_mm))
+  (x, y) = (F64(point.x_mm - from.x_mm), F64(point.y_mm - from.y_mm))
+  share = ((x * across + y * up) / (across * across + up * up)).clamp(0.0, 1.0)
+  (x - share * across).hypot(y - share * up)
+}
+
+test "a point is near a shape if it's inside, or that close to an edge" (edges: Edges) {
+  shape = edges.shape()
+  corner = shape.corner(each(Corner.all))
+  for aft in -60..=60 by 5 {
+    for up in -60..=60 by 5 {
+      point = Point { x_mm: corner.x_mm + aft, y_mm: corner.y_mm + up }
+      gaps = Edge.all.map(edge => {
+        distance_to_edge(shape.corner(edge.start), shape.corner(edge.end), point)
+      })
+
+      if gaps.any(gap => gap <= 17.0) { expect shape.covers(point, 25) }
+      if gaps.any(gap => gap < 24.999) { expect shape.comes_near(point, 25) }
+      if gaps.all(gap => gap > 25.001) {
+        expect shape.comes_near(point, 25) == shape.covers(point, 0)
+      }
+    }
+  }
+}
+
 fn fits(sail: Edges, space: Edges = triangle(8000, 8544, 3000)) -> Bool {
   sail.shape().fits_in(space.shape())
 }
