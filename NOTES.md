@@ -22,6 +22,7 @@
   a triangle. A boat's space has to be one too.
 - Edges are straight: roach and luff curve aren't recorded. Nor is whether a sail is a main or a jib.
 - A sail with three short enough edges still doesn't fit if its clew is below or behind the space.
+- To allow for rounding, a clew may be up to 2 mm outside the space, at a side or a corner.
 - A cut has to leave a triangle, so it keeps one corner and replaces the opposite edge.
 - A sail that fits uncut is never offered with a cut.
 - A cut's two ends need new corner fittings, even if it starts at an old corner. A new luff or foot

@@ -135,9 +135,15 @@ pub const fit_slack_mm = 2
 // The sail is hoisted with its tack at the space's tack, and its luff along the space's luff.
 pub fn Shape.fits_in(self, space: Shape) -> Bool {
   claim if result { is_inside(self, space, 2) }
+  claim if result {
+    is_inside(self, space, 0) or is_beside_outline(space, @clew, 2)
+  }
+
   claim if is_inside(self, space, 0) { result }
 
-  @head.y_mm <= space.head.y_mm and space.covers(@clew, fit_slack_mm)
+  @head.y_mm <= space.head.y_mm
+    and space.covers(@clew, fit_slack_mm)
+    and space.comes_near(@clew, fit_slack_mm)
 }
 
 spec fn is_inside(sail: Shape, space: Shape, slack_mm: Int) -> Bool {
@@ -145,6 +151,28 @@ spec fn is_inside(sail: Shape, space: Shape, slack_mm: Int) -> Bool {
     and is_at_most_right_of(space.tack, space.clew, sail.clew, slack_mm)
     and is_at_most_right_of(space.clew, space.head, sail.clew, slack_mm)
     and is_at_most_right_of(space.head, space.tack, sail.clew, slack_mm)
+}
+
+// Some point of the outline is within the distance.
+spec fn is_beside_outline(shape: Shape, point: Point, distance_mm: Int) -> Bool {
+  is_beside_edge(shape.tack, shape.clew, point, distance_mm)
+    or is_beside_edge(shape.clew, shape.head, point, distance_mm)
+    or is_beside_edge(shape.head, shape.tack, point, distance_mm)
+}
+
+spec fn is_beside_edge(a: Point, b: Point, point: Point, distance_mm: Int) -> Bool {
+  any part: Fraction { is_beside(a, b, part, point, distance_mm) }
+}
+
+spec data Fraction { top: Int, bottom: Int }
+
+// The point is within the distance of the place that's `part` of the way from a to b.
+spec fn is_beside(a: Point, b: Point, part: Fraction, point: Point, distance_mm: Int) -> Bool {
+  aft = (point.x_mm - a.x_mm) * part.bottom - (b.x_mm - a.x_mm) * part.top
+  up = (point.y_mm - a.y_mm) * part.bottom - (b.y_mm - a.y_mm) * part.top
+  0 <= part.top <= part.bottom
+    and part.bottom > 0
+    and square(aft) + square(up) <= square(distance_mm * part.bottom)
 }
 
 // A point's distance from a line is twice the area of the triangle that they make, over its base.
@@ -168,10 +196,16 @@ pub fn Shape.comes_near(self, point: Point, distance_mm: u8) -> Bool {
 
 // The edge's nearest point is one of its ends, or else is square to the given point.
 fn is_near_edge(from: Point, to: Point, point: Point, distance_mm: u8) -> Bool {
+  claim if result { is_beside_edge(from, to, point, distance_mm) }
+
   (across, up) = (to.x_mm - from.x_mm, to.y_mm - from.y_mm)
   (x, y) = (point.x_mm - from.x_mm, point.y_mm - from.y_mm)
   (along, whole) = (x * across + y * up, across * across + up * up)
   limit = Int(distance_mm) * distance_mm
+  proof place_is_witness(from, to, Fraction { top: 0, bottom: 1 }, point, distance_mm)
+  proof place_is_witness(from, to, Fraction { top: 1, bottom: 1 }, point, distance_mm)
+  proof place_is_witness(from, to, Fraction { top: along, bottom: whole }, point, distance_mm)
+  proof square_to_edge(x, y, across, up, distance_mm)
   if along <= 0 { return x * x + y * y <= limit }
   if along >= whole {
     return (x - across) * (x - across) + (y - up) * (y - up) <= limit
@@ -204,4 +238,19 @@ proof fn longer_side_is_within_length(turn: Int, slack: Size, across: Int, up: I
   claim if -slack * max(across.abs(), up.abs()) <= turn < 0 {
     square(turn) <= square(slack) * (square(across) + square(up))
   }
+}
+
+proof fn place_is_witness(a: Point, b: Point, part: Fraction, point: Point, distance_mm: Int) {
+  claim if is_beside(a, b, part, point, distance_mm) { is_beside_edge(a, b, point, distance_mm) }
+}
+
+proof fn square_to_edge(x: Int, y: Int, across: Int, up: Int, distance: Int) {
+  spec along = x * across + y * up
+  spec whole = across * across + up * up
+  claim if square(across * y - up * x) <= square(distance) * whole {
+    square(x * whole - across * along) + square(y * whole - up * along) <= square(distance * whole)
+  }
+
+  prove square(x * whole - across * along) + square(y * whole - up * along)
+    == square(across * y - up * x) * whole
 }

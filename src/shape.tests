@@ -97,6 +97,12 @@ expect fits(triangle(8000, 4123, 4123))
 // The clews of these are 2 mm and 3 mm past the end of the boom.
 expect fits(triangle(8000, 8545, 3002)) and not fits(triangle(8000, 8545, 3003))
 
+// The first of these clews is 30 mm past a sharp corner, but within 2 mm of both of its edges'
+// lines.
+expect not fits(triangle(1000, 10_030, 10_030), triangle(1000, 10_000, 10_000))
+expect not fits(triangle(1000, 10_003, 10_003), triangle(1000, 10_000, 10_000))
+expect fits(triangle(1000, 10_002, 10_002), triangle(1000, 10_000, 10_000))
+
 test "a sail fits a space of its own shape, at the same size or larger" (sail: Edges) {
   times = min(each(1, 2, 3, 7), max_length / max(sail.luff_mm, max(sail.leech_mm, sail.foot_mm)))
   expect fits(sail, triangle(sail.luff_mm * times, sail.leech_mm * times, sail.foot_mm * times))
