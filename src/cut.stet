@@ -2,11 +2,11 @@
 //
 // To leave a triangle, a cut has to keep one corner and replace the edge opposite it. So it's given
 // by two marks, which a sailmaker measures from that corner along the edges that meet there.
-part cut_safety
+part cut_length, cut_safety
 
 import json { Json }
 import ./sail { ReinforcedArea, Sail }
-import ./shape { Corner, Edge, Edges, Length, Point, Shape }
+import ./shape { Corner, Edge, Edges, Length, Point, Shape, square }
 
 // A cut stays this far from an uncuttable area, which also covers the rounding of the sail's clew.
 pub const clearance_mm = 5
@@ -41,6 +41,7 @@ pub fn Cut.applied_to(self, sail: Sail) -> Edges? {
       and left.length(@to.edge) == @to.from_kept_corner_mm
   }
 
+  claim if result is some(left) { is_length_of_cut(left.length(@new_edge), self, sail.edges) }
   claim if result is not none { is_safe(self, sail, sail.edges.shape()) }
 
   if not @is_marked_on(sail.edges) { return none }
@@ -66,10 +67,14 @@ fn Cut.is_marked_on(self, edges: Edges) -> Bool {
 
 // The kept corner's angle doesn't change, so the law of cosines gives the cut's length.
 fn Cut.length_on(self, edges: Edges) -> Int {
+  claim is_length_of_cut(result, self, edges)
+
   (a, b, c) = (edges.length(@from.edge), edges.length(@to.edge), edges.length(@new_edge))
   (p, q) = (@from.from_kept_corner_mm, @to.from_kept_corner_mm)
   scaled_square = i128(p * p + q * q) * (a * b) - i128(p * q) * (a * a + b * b - c * c)
-  shape.nearest_root(scaled_square, a * b)
+  length = shape.nearest_root(scaled_square, a * b)
+  proof cosines_give_length(length, scaled_square, self, edges)
+  length
 }
 
 // A mark falls between whole millimetres, so it's kept exactly, as x / scale and y / scale.

@@ -31,6 +31,18 @@ pub fn Edge.other_end(self, corner: Corner) -> Corner {
   if corner == @start { @end } else { @start }
 }
 
+// The claims about cuts call these too, so a slip in one wouldn't show there.
+claim every edge: Edge {
+  edge.previous().end == edge.start
+    and edge.previous().start == edge.opposite
+    and edge.next().start == edge.end
+    and edge.next().end == edge.opposite
+    and edge.other_end(edge.start) == edge.end
+    and edge.other_end(edge.end) == edge.start
+}
+
+claim Edge.luff.opposite == :clew, Edge.leech.opposite == :tack, Edge.foot.opposite == :head
+
 pub data Edges is Json, Row { luff_mm: Length, leech_mm: Length, foot_mm: Length }
   where is_triangle(luff_mm, leech_mm, foot_mm), "can't form a triangle"
 
@@ -91,15 +103,22 @@ pub fn Edges.shape(self) -> Shape {
   }
 }
 
-// The exact clew X, Y is a foot from the tack and a leech from the head, so X² + Y² = foot² and
-// X² + (Y - luff)² = leech². This says that each coordinate is within half a millimetre of it.
+// Each coordinate is within half a millimetre of the exact clew's.
 spec fn is_nearest_clew(edges: Edges, clew: Point) -> Bool {
-  (luff, foot) = (edges.luff_mm, edges.foot_mm)
-  exact_y = square(luff) + square(foot) - square(edges.leech_mm)  // 2 × luff × Y
-  exact_x_squared = square(2 * luff * foot) - square(exact_y)     // (2 × luff × X)²
+  luff = edges.luff_mm
+  (2 * clew.y_mm - 1) * luff <= exact_y(edges) <= (2 * clew.y_mm + 1) * luff
+    and is_nearest_root(clew.x_mm, exact_x_squared(edges), square(2 * luff))
+}
 
-  (2 * clew.y_mm - 1) * luff <= exact_y <= (2 * clew.y_mm + 1) * luff
-    and is_nearest_root(clew.x_mm, exact_x_squared, square(2 * luff))
+// The exact clew X, Y is a foot from the tack and a leech from the head, so X² + Y² = foot² and
+// X² + (Y - luff)² = leech². This is 2 × luff × Y.
+pub spec fn exact_y(edges: Edges) -> Int {
+  square(edges.luff_mm) + square(edges.foot_mm) - square(edges.leech_mm)
+}
+
+// This is (2 × luff × X)².
+pub spec fn exact_x_squared(edges: Edges) -> Int {
+  square(2 * edges.luff_mm * edges.foot_mm) - square(exact_y(edges))
 }
 
 // The whole number that's nearest to the square root of a fraction.

@@ -61,7 +61,7 @@ def add_sail(luff, area_count, point_count):
     })
 
 
-def check_cut(cut, finished, sail):
+def check_cut(cut, finished, sail, space):
     shape, marks = corners(sail["edges"]), []
     kept = shape[cut["kept_corner"]]
     for mark in cut["from"], cut["to"]:
@@ -71,6 +71,13 @@ def check_cut(cut, finished, sail):
         marks.append(kept + (far - kept) * along / whole)
 
     assert abs(abs(marks[0] - marks[1]) - finished[cut["new_edge"] + "_mm"]) <= 0.5001
+
+    # The cloth that's really left has an edge that isn't rounded, which adds a little to the 3.5 mm.
+    cloth = corners({**finished, cut["new_edge"] + "_mm": abs(marks[0] - marks[1])})
+    assert cloth["head"].imag <= space["head"].imag + 0.5001
+    assert distance_left(space["tack"], space["clew"], cloth["clew"]) > -4
+    assert distance_left(space["clew"], space["head"], cloth["clew"]) > -4
+
     for area in sail["reinforced_areas"]:
         gaps = [distance_left(*marks, complex(p["x_mm"], p["y_mm"])) for p in area["outline"]]
         assert min(gaps) > 4 or max(gaps) < -4, (cut, area)
@@ -87,7 +94,7 @@ def check_match(match, sail, boat):
     assert distance_left(space["tack"], space["clew"], finished["clew"]) > -3.5
     assert distance_left(space["clew"], space["head"], finished["clew"]) > -3.5
     if match["kind"] == "recut":
-        check_cut(match["cut"], match["edges"], sail)
+        check_cut(match["cut"], match["edges"], sail, space)
     else:
         assert match["edges"] == sail["edges"]
 
