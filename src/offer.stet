@@ -27,6 +27,7 @@ pub fn Offer.new(sail: Sail, boat: Boat, rates: Rates) -> Offer {
   claim if succeeds { is_honest(result, sail, boat) }
   claim if succeeds { boat.min_cloth_gsm <= sail.cloth_gsm <= boat.max_cloth_gsm }
   claim if succeeds { suits(result.edges, boat) }
+  claim if succeeds { is_measured(result, boat) }
   claim if succeeds and result.cut is some(made) { made.applied_to(sail) == result.edges }
 
   // A sail that fits as it is always gets an offer, and is never cut.
@@ -48,9 +49,22 @@ pub fn Offer.new(sail: Sail, boat: Boat, rates: Rates) -> Offer {
   best_of(recuts) else fail Mismatch.no_cut_fits
 }
 
+// The claims above call this too, so it has its own. `Shape.fits_in` says what a fit is.
 fn suits(edges: Edges, boat: Boat) -> Bool {
+  spec sail = edges.shape()
+  spec room = boat.space.shape()
+  claim result == (sail.fits_in(room) and shape.fills(sail, room, boat.min_fill_percent))
+
   (finished, space) = (edges.shape(), boat.space.shape())
   finished.fits_in(space) and finished.percent_of(space) >= boat.min_fill_percent
+}
+
+// The area and the share are the finished sail's, and it fills as much as the customer asked for.
+spec fn is_measured(offer: Offer, boat: Boat) -> Bool {
+  (finished, space) = (offer.edges.shape(), boat.space.shape())
+  shape.is_area_of(offer.area_m2, finished)
+    and shape.is_share_of(offer.fill_percent, finished, space)
+    and offer.fill_percent >= boat.min_fill_percent
 }
 
 // The offer is at the sail's own price, has the fittings that the boat needs, and lists all of the
@@ -116,6 +130,7 @@ fn offer_with(cut: Cut?, sail: Sail, boat: Boat, rates: Rates) -> Offer? {
     offer.cut == cut and is_honest(offer, sail, boat) and suits(offer.edges, boat)
   }
 
+  claim if result is some(offer) { is_measured(offer, boat) }
   claim if result is some(offer) and cut is some(made) { made.applied_to(sail) == offer.edges }
   claim if cut is none and suits(sail.edges, boat) { result is not none }
 

@@ -87,11 +87,15 @@ pub fn Edges.shape(self) -> Shape {
   claim result.tack == Point { x_mm: 0, y_mm: 0 }, result.head == Point { x_mm: 0, y_mm: @luff_mm }
   claim is_nearest_clew(self, result.clew)
 
+  // However thin it is, it has some area, so there's no space that a share can't be taken of.
+  claim result.clew.x_mm >= 1
+
   // The law of cosines gives y, and Pythagoras then gives x. Both are scaled to stay whole.
   scale = 2 * @luff_mm
   scaled_y = @luff_mm * @luff_mm + @foot_mm * @foot_mm - @leech_mm * @leech_mm
   scaled_foot = i128(scale * @foot_mm)
   scaled_x_squared = scaled_foot * scaled_foot - i128(scaled_y) * scaled_y
+  proof is_never_flat(@luff_mm, @leech_mm, @foot_mm)
 
   Shape {
     tack: Point { x_mm: 0, y_mm: 0 },
@@ -139,14 +143,53 @@ pub spec fn is_nearest_root(root: Int, numerator: Int, denominator: Int) -> Bool
 pub spec fn square(n: Int) -> Int { n * n }
 
 // In square millimetres. It's doubled so that it's a whole number.
-pub fn Shape.twice_area(self) -> Int { @head.y_mm * @clew.x_mm }
+pub fn Shape.twice_area(self) -> Int {
+  claim if is_hoisted(self) { result == twice_area_of(self) }
+
+  @head.y_mm * @clew.x_mm
+}
+
+// From all three corners, by the shoelace formula.
+pub spec fn twice_area_of(shape: Shape) -> Int {
+  twice_signed_area(shape.tack, shape.clew, shape.head).abs()
+}
+
+// This is true of every shape that `Edges.shape` returns.
+spec fn is_hoisted(shape: Shape) -> Bool {
+  shape.tack == Point { x_mm: 0, y_mm: 0 }
+    and shape.head.x_mm == 0
+    and shape.head.y_mm >= 1
+    and shape.clew.x_mm >= 1
+}
 
 pub type SquareMetres = Decimal(2)
 
-pub fn Shape.area_m2(self) -> SquareMetres { SquareMetres.units((@twice_area() + 10_000) / 20_000) }
+pub fn Shape.area_m2(self) -> SquareMetres {
+  claim if is_hoisted(self) { is_area_of(result, self) }
+
+  SquareMetres.units((@twice_area() + 10_000) / 20_000)
+}
+
+// To the nearest hundredth of a square metre, which is 10,000 square millimetres.
+pub spec fn is_area_of(area: SquareMetres, shape: Shape) -> Bool {
+  (2 * area.units - 1) * 10_000 <= twice_area_of(shape) < (2 * area.units + 1) * 10_000
+}
 
 // Rounded down.
-pub fn Shape.percent_of(self, space: Shape) -> Int { 100 * @twice_area() / space.twice_area() }
+pub fn Shape.percent_of(self, space: Shape) -> Int {
+  claim if is_hoisted(self) and is_hoisted(space) { is_share_of(result, self, space) }
+
+  100 * @twice_area() / space.twice_area()
+}
+
+// It's the highest whole percentage of the space that the sail fills.
+pub spec fn is_share_of(percent: Int, sail: Shape, space: Shape) -> Bool {
+  fills(sail, space, percent) and not fills(sail, space, percent + 1)
+}
+
+pub spec fn fills(sail: Shape, space: Shape, percent: Int) -> Bool {
+  100 * twice_area_of(sail) >= percent * twice_area_of(space)
+}
 
 // Both clews were rounded to a millimetre, which mustn't turn away a sail that fits exactly.
 pub const fit_slack_mm = 2
@@ -272,4 +315,24 @@ proof fn square_to_edge(x: Int, y: Int, across: Int, up: Int, distance: Int) {
 
   prove square(x * whole - across * along) + square(y * whole - up * along)
     == square(across * y - up * x) * whole
+}
+
+// By Heron's formula, the clew is at least half a millimetre from the luff.
+proof fn is_never_flat(luff: Int, leech: Int, foot: Int) {
+  require luff < leech + foot, leech < luff + foot, foot < luff + leech
+  claim square(2 * luff * foot) - square(square(luff) + square(foot) - square(leech))
+    >= square(luff)
+
+  (a, b) = (luff + leech - foot, luff + foot - leech)
+  (c, whole) = (leech + foot - luff, luff + leech + foot)
+  prove a * b >= luff
+  prove c * whole >= luff
+  product_is_at_least_square(a * b, c * whole, luff)
+  prove square(2 * luff * foot) - square(square(luff) + square(foot) - square(leech))
+    == (a * b) * (c * whole)
+}
+
+proof fn product_is_at_least_square(a: Int, b: Int, least: Int) {
+  require 0 <= least, least <= a, least <= b
+  claim a * b >= square(least)
 }
