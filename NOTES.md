@@ -35,7 +35,7 @@
 - The best cut is found for each of the three edges. Of those within 1% of the largest in area, the
   cheapest is offered.
 - Money is in cents of the loft's one currency, and no price or rate is over 100,000,000. Work that's
-  charged by length is rounded to the nearest cent on each line.
+  charged by length is rounded to the nearest cent on each line, and half a cent goes up.
 - A new database starts with sample rates, which staff should replace.
 - A quote is worked out afresh from today's stock and rates. It isn't saved and reserves nothing.
   Staff delete a sail when it's sold.

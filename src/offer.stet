@@ -28,6 +28,7 @@ pub fn Offer.new(sail: Sail, boat: Boat, rates: Rates) -> Offer {
   claim if succeeds { boat.min_cloth_gsm <= sail.cloth_gsm <= boat.max_cloth_gsm }
   claim if succeeds { suits(result.edges, boat) }
   claim if succeeds { is_measured(result, boat) }
+  claim if succeeds { quote.is_at_rates(result.quote, rates) }
   claim if succeeds and result.cut is some(made) { made.applied_to(sail) == result.edges }
 
   // A sail that fits as it is always gets an offer, and is never cut.
@@ -130,7 +131,10 @@ fn offer_with(cut: Cut?, sail: Sail, boat: Boat, rates: Rates) -> Offer? {
     offer.cut == cut and is_honest(offer, sail, boat) and suits(offer.edges, boat)
   }
 
-  claim if result is some(offer) { is_measured(offer, boat) }
+  claim if result is some(offer) {
+    is_measured(offer, boat) and quote.is_at_rates(offer.quote, rates)
+  }
+
   claim if result is some(offer) and cut is some(made) { made.applied_to(sail) == offer.edges }
   claim if cut is none and suits(sail.edges, boat) { result is not none }
 

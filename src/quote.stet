@@ -27,6 +27,8 @@ pub data Rates is Json, Row {
 }
 
 fn Rates.cost_of(self, work: Work) -> Int {
+  claim is_cost_of(result, work, self)
+
   match work {
     :cut(cut) => @cut_cents + by_length(@cut_cents_per_metre, cut.length_mm)
     :corner_fitting(job) => @each(job.fitting)
@@ -71,6 +73,7 @@ pub Quote is Json
 pub fn Quote.new(price_cents: Price, needed: [Work], rates: Rates) -> Quote {
   claim result.price_cents == price_cents
   claim result.alterations.map(line => line.work.value) == needed
+  claim is_at_rates(result, rates)
 
   // No line takes anything off what the sail's owner asked for it.
   claim every line in result.alterations { line.cost_cents >= 0 }
@@ -81,4 +84,36 @@ pub fn Quote.new(price_cents: Price, needed: [Work], rates: Rates) -> Quote {
 
   total_cents = price_cents + alterations.sum(line => line.cost_cents)
   Quote { price_cents, alterations, total_cents }
+}
+
+pub spec fn is_at_rates(quote: Quote, rates: Rates) -> Bool {
+  every line in quote.alterations { is_cost_of(line.cost_cents, line.work.value, rates) }
+}
+
+// The price list as a customer would read it. It calls none of the code that it judges.
+spec fn is_cost_of(cents: Int, work: Work, rates: Rates) -> Bool {
+  match work {
+    :cut(job) => is_nearest_cent(cents - rates.cut_cents, rates.cut_cents_per_metre, job.length_mm)
+    :corner_fitting(job) => cents == match job.fitting {
+      :ring => rates.ring_cents
+      :webbing_loop => rates.webbing_loop_cents
+      :headboard => rates.headboard_cents
+    }
+    :edge_fitting(job) => {
+      rate = match job.fitting {
+        :plain => rates.plain_cents_per_metre
+        :bolt_rope => rates.bolt_rope_cents_per_metre
+        :slides => rates.slides_cents_per_metre
+        :hanks => rates.hanks_cents_per_metre
+        :furling_tape => rates.furling_tape_cents_per_metre
+      }
+
+      is_nearest_cent(cents, rate, job.length_mm)
+    }
+  }
+}
+
+// Exactly half a cent goes up.
+spec fn is_nearest_cent(cents: Int, cents_per_metre: Int, length_mm: Int) -> Bool {
+  -500 < 1000 * cents - cents_per_metre * length_mm <= 500
 }
