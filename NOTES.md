@@ -24,6 +24,8 @@
 - A sail with three short enough edges still doesn't fit if its clew is below or behind the space.
 - To allow for rounding, a clew may be up to 2 mm outside the space, at a side or a corner.
 - A cut has to leave a triangle, so it keeps one corner and replaces the opposite edge.
+- If several reasons for no match apply, the cloth's weight is given first, and then `too_small`,
+  which is about the uncut sail. One that would be too small only once it's cut gets `no_cut_fits`.
 - A sail that fits uncut is never offered with a cut.
 - A cut's two ends need new corner fittings, even if it starts at an old corner. A new luff or foot
   needs its fitting again. Each is like the old one, unless the boat asks for another.

@@ -36,18 +36,38 @@ pub fn Offer.new(sail: Sail, boat: Boat, rates: Rates) -> Offer {
     succeeds and result.cut is none
   }
 
+  // The reason for no match is true. For `no_cut_fits` that's as far as the search can tell.
+  spec is_cloth_right = boat.min_cloth_gsm <= sail.cloth_gsm <= boat.max_cloth_gsm
+  spec is_large_enough = shape.fills(sail.edges.shape(), boat.space.shape(), boat.min_fill_percent)
+  claim (fails Mismatch.cloth_too_light) == (sail.cloth_gsm < boat.min_cloth_gsm)
+  claim (fails Mismatch.cloth_too_heavy) == (sail.cloth_gsm > boat.max_cloth_gsm)
+  claim (fails Mismatch.too_small) == (is_cloth_right and not is_large_enough)
+  claim (fails Mismatch.no_cut_fits)
+    == (is_cloth_right
+      and is_large_enough
+      and not sail.edges.shape().fits_in(boat.space.shape())
+      and every edge: Edge { not has_recut(edge, sail, boat) })
+
   if sail.cloth_gsm < boat.min_cloth_gsm { fail Mismatch.cloth_too_light }
   if sail.cloth_gsm > boat.max_cloth_gsm { fail Mismatch.cloth_too_heavy }
 
-  space = boat.space.shape()
-  if sail.edges.shape().percent_of(space) < boat.min_fill_percent { fail Mismatch.too_small }
+  if not fills_enough(sail.edges, boat) { fail Mismatch.too_small }
   if offer_with(none, sail, boat, rates) is some(uncut) { return uncut }
 
-  recuts = Edge.all.filter_map(edge => {
-    offer_with(try search.largest_cut(sail, space, edge), sail, boat, rates)
-  })
+  recuts = Edge.all.filter_map(edge => recut(edge, sail, boat, rates))
+  prove every edge: Edge {
+    if recut(edge, sail, boat, rates) is some(offer) { recuts.has(offer) }
+  } by {
+    cases edge
+  }
 
   best_of(recuts) else fail Mismatch.no_cut_fits
+}
+
+fn recut(new_edge: Edge, sail: Sail, boat: Boat, rates: Rates) -> Offer? {
+  claim (result is not none) == has_recut(new_edge, sail, boat)
+
+  offer_with(try search.largest_cut(sail, boat.space.shape(), new_edge), sail, boat, rates)
 }
 
 // The claims above call this too, so it has its own. `Shape.fits_in` says what a fit is.
@@ -56,8 +76,20 @@ fn suits(edges: Edges, boat: Boat) -> Bool {
   spec room = boat.space.shape()
   claim result == (sail.fits_in(room) and shape.fills(sail, room, boat.min_fill_percent))
 
-  (finished, space) = (edges.shape(), boat.space.shape())
-  finished.fits_in(space) and finished.percent_of(space) >= boat.min_fill_percent
+  edges.shape().fits_in(boat.space.shape()) and fills_enough(edges, boat)
+}
+
+fn fills_enough(edges: Edges, boat: Boat) -> Bool {
+  claim result == shape.fills(edges.shape(), boat.space.shape(), boat.min_fill_percent)
+
+  edges.shape().percent_of(boat.space.shape()) >= boat.min_fill_percent
+}
+
+// The search finds a cut for this edge, and what that leaves will do.
+spec fn has_recut(new_edge: Edge, sail: Sail, boat: Boat) -> Bool {
+  search.largest_cut(sail, boat.space.shape(), new_edge) is some(found)
+    and found.applied_to(sail) is some(left)
+    and suits(left, boat)
 }
 
 // The area and the share are the finished sail's, and it fills as much as the customer asked for.
@@ -68,19 +100,20 @@ spec fn is_measured(offer: Offer, boat: Boat) -> Bool {
     and offer.fill_percent >= boat.min_fill_percent
 }
 
-// The offer is at the sail's own price, has the fittings that the boat needs, and lists all of the
-// work that it takes to get there, and no other.
+// The offer is at the sail's own price, has the fittings that the boat needs and otherwise its own,
+// and lists all of the work that it takes to get there, and no other.
 spec fn is_honest(offer: Offer, sail: Sail, boat: Boat) -> Bool {
   (needed, fitted) = (boat.fittings, offer.fittings)
   listed = offer.quote.alterations.map(line => line.work.value)
   offer.quote.price_cents == sail.price_cents
     and (offer.cut is not none or offer.edges == sail.edges)
     and (offer.kind == :direct) == listed.is_empty()
-    and (needed.head is none or needed.head == fitted.head)
-    and (needed.tack is none or needed.tack == fitted.tack)
-    and (needed.clew is none or needed.clew == fitted.clew)
-    and (needed.luff is none or needed.luff == fitted.luff)
-    and (needed.foot is none or needed.foot == fitted.foot)
+    and (offer.kind == :recut) == (offer.cut is not none)
+    and fitted.head == (needed.head else sail.fittings.head)
+    and fitted.tack == (needed.tack else sail.fittings.tack)
+    and fitted.clew == (needed.clew else sail.fittings.clew)
+    and fitted.luff == (needed.luff else sail.fittings.luff)
+    and fitted.foot == (needed.foot else sail.fittings.foot)
     and every job: Work {
       listed.count_of(job)
         == if is_needed(job, sail.fittings, fitted, offer.cut?.new_edge, offer.edges) {
@@ -117,6 +150,7 @@ spec fn is_needed(
 // gain a few square centimetres.
 fn best_of(recuts: [Offer]) -> Offer? {
   claim if result is some(best) { recuts.has(best) }
+  claim (result is none) == recuts.is_empty()
 
   largest = try recuts.map(offer => offer.twice_area()).max()
   near_largest = recuts.filter(offer => 100 * offer.twice_area() >= 99 * largest)
@@ -137,6 +171,9 @@ fn offer_with(cut: Cut?, sail: Sail, boat: Boat, rates: Rates) -> Offer? {
 
   claim if result is some(offer) and cut is some(made) { made.applied_to(sail) == offer.edges }
   claim if cut is none and suits(sail.edges, boat) { result is not none }
+  claim if cut is some(made) and made.applied_to(sail) is some(left) and suits(left, boat) {
+    result is not none
+  }
 
   edges = if cut is some(made) { try made.applied_to(sail) } else { sail.edges }
   if not suits(edges, boat) { return none }

@@ -44,6 +44,16 @@ pub fn Fittings.along(self, edge: Edge) -> EdgeFitting {
   }
 }
 
+// The claims about an offer's work call these too, so a slip in one wouldn't show there.
+claim every fittings: Fittings {
+  fittings.at(:head) == fittings.head
+    and fittings.at(:tack) == fittings.tack
+    and fittings.at(:clew) == fittings.clew
+    and fittings.along(:luff) == fittings.luff
+    and fittings.along(:foot) == fittings.foot
+    and fittings.along(:leech) == :plain
+}
+
 pub type Outline = List<Point> where 3 <= it.size <= 16
 
 // A patch, a batten pocket or a reef band. `uncuttable` has no default, so it can't be forgotten.

@@ -1,6 +1,8 @@
 import random
+import ./boat { Boat, Percent }
+import ./offer { Offer }
 import ./sail { ReinforcedArea }
-import ./samples { mainsail, patch, sloop, triangle }
+import ./samples { mainsail, patch, sample_rates, sloop, triangle }
 import ./shape { Edges }
 
 fn best_left(sail: Sail, new_edge: Edge, space: Edges = sloop().space) -> Edges? {
@@ -72,6 +74,20 @@ test "the sweep does as well as any cut that has a centimetre to spare" (seed: u
         .map(cut => cut.from.from_kept_corner_mm * cut.to.from_kept_corner_mm)
       else 0
     expect found >= best_by_trying_all(sail, space, new_edge)
+  }
+}
+
+// The customer asks for as much as the grid's best cut leaves, so there's little room to miss it.
+test "no customer is told that no cut fits, if one has a centimetre to spare" (seed: u64) {
+  var rng = random.new(seed)
+  (edges, space) = (random_triangle(edit rng, 5000), random_triangle(edit rng, 4000))
+  sail = mainsail(edges, List.filled_by(rng.below(6), _ => random_patch(edit rng, edges.shape())))
+  for new_edge in Edge.all {
+    uncut = edges.length(new_edge.previous()) * edges.length(new_edge.next())
+    kept = F64(best_by_trying_all(sail, space.shape(), new_edge)) / F64(uncut)
+    share = kept * F64(edges.shape().twice_area()) / F64(space.shape().twice_area())
+    min_fill_percent = Percent.of((100.0 * share).floor().to_int_clamped(0, 100)) else continue
+    expect Offer(sail, Boat { name: "any", space, min_fill_percent }, sample_rates) succeeds
   }
 }
 
