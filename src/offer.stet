@@ -36,6 +36,11 @@ pub fn Offer.new(sail: Sail, boat: Boat, rates: Rates) -> Offer {
     succeeds and result.cut is none
   }
 
+  // Of the cuts that the search finds, it's the cheapest that leaves nearly the most sail.
+  claim if succeeds and result.cut is not none {
+    is_best_among(result, all_recuts(sail, boat, rates))
+  }
+
   // The reason for no match is true. For `no_cut_fits` that's as far as the search can tell.
   spec is_cloth_right = boat.min_cloth_gsm <= sail.cloth_gsm <= boat.max_cloth_gsm
   spec is_large_enough = shape.fills(sail.edges.shape(), boat.space.shape(), boat.min_fill_percent)
@@ -54,14 +59,27 @@ pub fn Offer.new(sail: Sail, boat: Boat, rates: Rates) -> Offer {
   if not fills_enough(sail.edges, boat) { fail Mismatch.too_small }
   if offer_with(none, sail, boat, rates) is some(uncut) { return uncut }
 
-  recuts = Edge.all.filter_map(edge => recut(edge, sail, boat, rates))
-  prove every edge: Edge {
-    if recut(edge, sail, boat, rates) is some(offer) { recuts.has(offer) }
+  best_of(all_recuts(sail, boat, rates)) else fail Mismatch.no_cut_fits
+}
+
+fn all_recuts(sail: Sail, boat: Boat, rates: Rates) -> List<Offer> {
+  claim every edge: Edge {
+    if recut(edge, sail, boat, rates) is some(offer) { result.has(offer) }
   } by {
     cases edge
   }
 
-  best_of(recuts) else fail Mismatch.no_cut_fits
+  claim result.is_empty() == every edge: Edge { not has_recut(edge, sail, boat) }
+  claim every offer in result {
+    offer.cut is some(made)
+      and made.applied_to(sail) == offer.edges
+      and is_honest(offer, sail, boat)
+      and suits(offer.edges, boat)
+      and is_measured(offer, boat)
+      and quote.is_at_rates(offer.quote, rates)
+  }
+
+  Edge.all.filter_map(edge => recut(edge, sail, boat, rates))
 }
 
 fn recut(new_edge: Edge, sail: Sail, boat: Boat, rates: Rates) -> Offer? {
@@ -151,13 +169,31 @@ spec fn is_needed(
 fn best_of(recuts: [Offer]) -> Offer? {
   claim if result is some(best) { recuts.has(best) }
   claim (result is none) == recuts.is_empty()
+  claim if result is some(best) { is_best_among(best, recuts) }
 
   largest = try recuts.map(offer => offer.twice_area()).max()
   near_largest = recuts.filter(offer => 100 * offer.twice_area() >= 99 * largest)
   near_largest.min_by(offer => offer.quote.total_cents)
 }
 
-fn Offer.twice_area(self) -> Int { @edges.shape().twice_area() }
+fn Offer.twice_area(self) -> Int {
+  claim result == shape.twice_area_of(@edges.shape())
+
+  @edges.shape().twice_area()
+}
+
+spec fn is_best_among(best: Offer, recuts: [Offer]) -> Bool {
+  is_near_largest(best, recuts) and every other in recuts {
+    if is_near_largest(other, recuts) { best.quote.total_cents <= other.quote.total_cents }
+  }
+}
+
+// It falls short of no other's area by more than a hundredth of that area.
+spec fn is_near_largest(offer: Offer, recuts: [Offer]) -> Bool {
+  every other in recuts {
+    100 * (other.twice_area() - offer.twice_area()) <= other.twice_area()
+  }
+}
 
 // Every offer is made here, and nothing that the search says about its cut is taken on trust.
 fn offer_with(cut: Cut?, sail: Sail, boat: Boat, rates: Rates) -> Offer? {

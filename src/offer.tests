@@ -57,6 +57,29 @@ test "of cuts that leave as much sail, the cheapest is offered" {
   expect offer_for(twice_the_space).cut?.new_edge == Edge.foot
 }
 
+// The tack is square, so the area is in proportion to the foot.
+fn with_foot(foot_mm: Int, price_cents: Int) -> Offer {
+  leech_mm = F64(foot_mm).hypot(10_000.0).round().to_int_clamped(1, 100_000)
+  sail = Sail { ..mainsail(triangle(10_000, leech_mm, foot_mm)), price_cents }
+  boat = Boat { name: "any", space: triangle(12_000, 13_000, 5000), min_fill_percent: 1 }
+  Offer(sail, boat, sample_rates)
+}
+
+test "a cheaper result wins if it's exactly 1% smaller, and not if it's any smaller than that" {
+  largest = with_foot(3000, 500)
+  (just_within, just_beyond) = (with_foot(2970, 499), with_foot(2969, 1))
+  expect 100 * just_within.twice_area() == 99 * largest.twice_area()
+  expect best_of(each([largest, just_beyond], [just_beyond, largest])) == largest
+
+  // The 1% is measured from the largest, and not from one that's itself within 1% of that.
+  offers = [largest, just_within, just_beyond]
+  expect best_of(each(copy offers, offers.reversed())) == just_within
+}
+
+// A new leech would fill the space. A new foot is cheaper, and leaves 99% of that, or 98.97%.
+expect offer_for(triangle(16_000, 17_067, 5940)).cut?.new_edge == Edge.foot
+expect offer_for(triangle(16_000, 17_067, 5939)).cut?.new_edge == Edge.leech
+
 test "a much larger result wins over a cheaper one" {
   sail = mainsail(triangle(9000, 9657, 3500))
   offer = Offer(sail, sloop(), sample_rates)
