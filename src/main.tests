@@ -327,6 +327,29 @@ test "a stock of several batches is searched to its end" {
   })
 }
 
+test "matches that cost the same are in the order that they were recorded, across batches and pages" {
+  with_server(() => {
+    ann = add_customer("ann")
+
+    // Every third costs less. The rest come to 71,316 cents, with a recut or without one.
+    kinds = [sail(price: 71_315), sail(price: 71_316), sail(edges(9000, 9657, 3500))]
+    for id in 1..=120 { _ = admin().post("/sails", kinds[id % 3]) }
+    _ = ann.post("/boats", boat())
+
+    // Postgres moves a row that's corrected, but it keeps its place here.
+    expect admin().put("/sails/1", kinds[1].replace("Dacron", "Nylon")).status() == 200
+
+    var listed = List<Int>()
+    for offset in 0..120 by 30 {
+      page = ann.get("/boats/1/matches?limit=30&offset={offset}")
+      for at in 0..page.int_at("items.size") { listed.push(page.int_at("items.{at}.sail_id")) }
+    }
+
+    ids = List.filled_by(120, at => at + 1)
+    expect listed == ids.filter(id => id % 3 == 0) + ids.filter(id => id % 3 != 0)
+  })
+}
+
 // The stock is everyone's, so it's there before either customer is.
 fn with_stock(scene: fn()) {
   with_server(() => {

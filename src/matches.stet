@@ -52,14 +52,42 @@ fn list_matches(
     after = batch.next else break
   }
 
-  // The sort is stable, so sails that cost the same stay in the order that they were recorded.
-  found.sort_by(each => each.offer.value.quote.total_cents)
+  sort_cheapest_first(edit found)
   rest = found[min(window.offset, found.size)..]
   Matches { boat_name: boat.name, total: found.size, items: copy rest.first_items(window.limit) }
 }
 
 fn matches_among(stock: [Stocked], boat: Boat, prices: Rates) -> List<Match> {
+  // Each match has its own sail's offer, and no sail that has an offer is left out.
+  claim every found in result {
+    any stocked in stock { is_match_of(found, stocked, boat, prices) }
+  }
+
+  claim every stocked in stock {
+    if Offer(stocked.sail, boat, prices) returns _ {
+      any found in result { found.sail_id == stocked.id }
+    }
+  }
+
   stock.filter_map(stocked => Match(stocked, boat, prices) catch Mismatch(_) { none })
+}
+
+spec fn is_match_of(found: Match, stocked: Stocked, boat: Boat, prices: Rates) -> Bool {
+  found.sail_id == stocked.id
+    and Offer(stocked.sail, boat, prices) returns made
+    and found.offer.value == made
+}
+
+// The stock is read in the order that it was recorded, so sails that cost the same stay in that
+// order.
+fn sort_cheapest_first(edit found: List<Match>) {
+  claim found.sorted(is_cheaper), keeps_ties(found, old found, is_cheaper)
+
+  found.sort_by(each => each.offer.value.quote.total_cents)
+}
+
+spec fn is_cheaper(a: Match, b: Match) -> Bool {
+  a.offer.value.quote.total_cents < b.offer.value.quote.total_cents
 }
 
 // It has either the match, or the reason that there's none.
