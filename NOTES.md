@@ -7,6 +7,10 @@
   So each boat gives the least share of its space that a sail must fill, which is 70% by default.
 - **Which cut is offered, when several would do?** The one that leaves the most sail, even if a
   clearly smaller result would be cheaper.
+- **Should a customer's boats be safe from dishonest staff?** No route shows them to staff, but staff
+  can issue a new token for any account, and sign in with it. That ends the customer's own token.
+- **Is it a secret how many boats there are?** Not for now. All boats are numbered in one series, so
+  a new one's id tells its owner how many were entered before it, though nothing about them.
 - **Should customers sign themselves up?** For now staff add each account, and hand out its token.
 
 ## Rules that must always hold

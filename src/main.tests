@@ -6,6 +6,7 @@ import server/access_test { Customer }
 import server/db { Schema }
 import server/scenarios { TestClient, anonymous, as_user, kill, start }
 import server/test_db
+import server/two_worlds
 
 with scenarios
 
@@ -23,11 +24,18 @@ fn with_token(name: Str, token: Str) -> TestClient {
 
 fn admin() -> TestClient { with_token("admin", admin_token) }
 
-fn add_customer(name: Str) -> TestClient {
-  body = json.object().text("name", name).text("role", "customer").finish()
-  id = admin().post("/accounts", body).int_at("id")
-  with_token(name, admin().post("/accounts/{id}/token", "").text_at("token"))
+fn account(name: Str, role: Str) -> Text {
+  json.object().text("name", name).text("role", role).finish()
 }
+
+fn add_account(name: Str, role: Str, added_by: TestClient = admin()) -> TestClient {
+  id = added_by.post("/accounts", account(name, role)).int_at("id")
+  with_token(name, added_by.post("/accounts/{id}/token", "").text_at("token"))
+}
+
+fn add_customer(name: Str) -> TestClient { add_account(name, "customer") }
+
+fn add_staff(name: Str) -> TestClient { add_account(name, "staff") }
 
 fn edges(luff: Int, leech: Int, foot: Int) -> Text {
   json.object().int("luff_mm", luff).int("leech_mm", leech).int("foot_mm", foot).finish()
@@ -57,6 +65,40 @@ test "only staff hand out tokens, and a new token ends the last one" {
     expect ann.post("/accounts/2/token", "").status() == 403
     expect admin().post("/accounts/2/token", "").status() == 201
     expect ann.post("/accounts/2/token", "").status() == 401
+  })
+}
+
+test "only staff add an account, and it has to be given a role" {
+  with_server(() => {
+    ann = add_customer("ann")
+    for role in ["customer", "staff"] {
+      expect ann.post("/accounts", account("eve", role)).status() == 403
+      expect anonymous().post("/accounts", account("eve", role)).status() == 401
+    }
+
+    for bad in [`{"name": "eve"}`, account("eve", "admin")] {
+      expect admin().post("/accounts", bad).status() == 400
+    }
+
+    expect test_db.rows("select id from account").size == 2
+  })
+}
+
+test "staff who were added by the route can do all that the first can, until their token ends" {
+  with_server(() => {
+    clerk = add_staff("clerk")
+    expect clerk.post("/sails", sail()).status() == 201
+    expect clerk.put("/sails/1", sail(price: 1)).status() == 200
+    expect clerk.put("/rates", rates_with_ring_at(4000)).status() == 200
+
+    ann = add_account("ann", "customer", added_by: clerk)
+    expect ann.get("/sails/1").int_at("price_cents") == 1
+    expect ann.get("/rates").int_at("ring_cents") == 4000
+    expect ann.delete("/sails/1").status() == 403
+    expect add_account("mate", "staff", added_by: clerk).delete("/sails/1").status() == 204
+
+    expect admin().post("/accounts/2/token", "").status() == 201
+    expect clerk.post("/sails", sail()).status() == 401
   })
 }
 
@@ -224,6 +266,41 @@ test "a customer enters, corrects and removes a boat" {
   })
 }
 
+test "to staff and to another customer, a boat is just like one that doesn't exist" {
+  with_server(() => {
+    ann = add_customer("ann")
+    _ = admin().post("/sails", sail())
+    _ = ann.post("/boats", boat())
+    before = ann.get("/boats").body
+
+    for other in [admin(), add_staff("clerk"), add_customer("bo")] {
+      expect other.get("/boats").int_at("items.size") == 0
+
+      missing = other.get("/boats/9").body
+      for refused in [
+        other.get("/boats/1"),
+        other.get("/boats/1/matches"),
+        other.get("/boats/1/matches/1"),
+        other.put("/boats/1", boat(name: "Taken")),
+        other.delete("/boats/1"),
+      ] {
+        expect refused.status() == 404 and refused.body == missing
+      }
+    }
+
+    expect ann.get("/boats").body == before and ann.get("/boats/1/matches").int_at("total") == 1
+  })
+}
+
+test "a customer who repeats another's idempotency key isn't sent their boat" {
+  with_server(() => {
+    ann = add_customer("ann").with_header("idempotency-key", "k")
+    bo = add_customer("bo").with_header("idempotency-key", "k")
+    expect ann.post("/boats", boat()).int_at("id") == 1
+    expect bo.post("/boats", boat()).int_at("id") == 2
+  })
+}
+
 test "when a customer adds two boats at once, only one gets the last of their 100 places" {
   with_server(() => {
     ann = add_customer("ann")
@@ -363,16 +440,59 @@ fn set_up_customer(name: Str) -> Customer {
   for _ in 0..2 { _ = customer.post("/boats", boat(name: name)) }
   _ = customer.get("/sails")
   _ = customer.get("/boats?after={customer.get("/boats?limit=1").text_at("next")}")
-  Customer { people: [customer] }
+  Customer {
+    people: [customer],
+    staff: [add_staff("clerk")],
+    staff_only: ["/accounts/*", "POST PUT DELETE /sails/*", "PUT /rates"],
+    never_changes: [
+      ([customer], "select * from sail"),
+      ([customer], "select * from price_list"),
+      ([customer], "select id, name, role, token_hash::text from account"),
+    ],
+  }
 }
 
 // This finds each route by itself, and fails if one customer can see or change another's data.
 test "each route keeps customers apart" {
   set_time_limit(5m)
-  access_test.run(with_stock, set_up_customer, [
-    :shared("/sails/*"),
-    :shared("/rates"),
-    :shared_input("GET /boats/:id/matches/:sail_id", "sail_id"),  // The stock is everyone's.
-    :untested("/accounts/*"),                                     // Only staff can call these.
-  ])
+  access_test.run(
+    with_stock,
+    set_up_customer,
+    [
+      :shared("/sails/*"),
+      :shared("/rates"),
+      :shared_input("GET /boats/:id/matches/:sail_id", "sail_id"),  // The stock is everyone's.
+    ],
+    read_rows: test_db.rows,
+  )
+}
+
+test "nothing that others are sent depends on a customer's boat" {
+  set_time_limit(5m)
+  two_worlds.run(with_stock, worlds => {
+    (ann, bo) = (add_customer("ann"), add_customer("bo"))
+    _ = bo.post("/boats", boat(name: "Tern"))
+    _ = worlds.secretly_either(
+      owner: ann,
+      outsiders: [bo, add_staff("clerk"), anonymous()],
+      () => ann.post("/boats", boat()),
+      () => ann.post("/boats", boat(edges(5000, 5385, 2000), `, "min_cloth_gsm": 300`, "Tern")),
+    )
+  })
+}
+
+// Boats are numbered in one series, so a new one's id does tell how many there have been.
+test "nor can they tell that she has one, unless they add their own" {
+  set_time_limit(5m)
+  two_worlds.run(
+    with_stock,
+    worlds => {
+      (ann, bo) = (add_customer("ann"), add_customer("bo"))
+      _ = bo.post("/boats", boat(name: "Tern"))
+      outsiders: List<TestClient> = [bo, add_staff("clerk"), anonymous()]
+      _ = worlds.secretly(owner: ann, outsiders, () => ann.post("/boats", boat()))
+      worlds.also_get(["/boats?limit=1"])
+    },
+    except: ["POST /boats"],
+  )
 }
