@@ -8,3 +8,7 @@ limits src/main.stet
   // One file says which rows a statement can reach. Plain SQL can reach any (stet doc POSTGRES).
   only src/access may use server/tables
   nobody may use db.unchecked
+
+  // There's no way round a row's owner either, such as `any_owner_read`.
+  only src/access may use auth.by_hash, auth.by_proof_lookup
+  nobody may use other opt-outs

@@ -7,10 +7,11 @@
 // - A recut sail goes outside its old outline, or its cut crosses an uncuttable area. Each cut has
 //   to pass `Cut.applied_to`, and cut_safety.stet proves that it then does neither.
 // - A quote differs from the sail's price plus its alterations. That's a claim on `quote.Quote`.
-// - A sail is offered that doesn't fit, or with work left off its quote. Those are claims on
-//   `Offer.new`.
+// - A sail is offered that doesn't fit, or with work left off its quote or wrongly priced, or is
+//   turned down for a false reason. Those are claims on `Offer.new`.
+// - A reinforced area is recorded well off its sail. `sail.NewSail` can't hold one.
 // - A customer changes the stock or the rates, or reaches another's boat. A statement can only name
-//   a table through access.stet, and main.tests tries each route.
+//   a table through access.stet, the claims below cover every route, and main.tests tries each.
 
 import cores
 import keys
@@ -19,6 +20,8 @@ import system
 import server/config
 import server/db { Db, Tx }
 import server/http
+import server/owned
+import server/tables
 import ./access { Role }
 import ./accounts
 import ./boats
@@ -27,7 +30,32 @@ import ./matches
 import ./rates
 import ./sails
 
+// Staff outrank customers, and the server lets only their rank into a staff route.
+claim before http.serve(_, _, served, _, _, _) {
+  served.staff_role == Int(Role.staff) and Int(Role.customer) < Int(Role.staff)
+}
+
+// The stock and the rates are only reached through these. Those that can write take a `Staff`.
+claim never uses tables.Shared.rows except [
+  access.sails,
+  access.sails_for_staff,
+  access.price_list,
+  access.price_list_for_staff,
+]
+
+// Being staff opens no owned table but the accounts, so boats are only reached as their owner.
+claim never uses owned.Whole.for_staff except [access.accounts_for_staff]
+
 fn add_routes(edit router: http.Router<Text>) {
+  // Only the health check is public, and only a boat's routes let a customer change anything.
+  claim before http.Router.adds(_, route, _) {
+    route.entry is :staff
+      or route.entry is :credential and not route.writes
+      or route.entry is :credential
+        and ["POST /boats", "PUT /boats/:id", "DELETE /boats/:id"].has(route.text)
+      or route.text == "GET /healthz" and not route.writes
+  }
+
   accounts.add_routes(edit router)
   sails.add_routes(edit router)
   boats.add_routes(edit router)
