@@ -1,9 +1,11 @@
 // These tests run the real server beside an empty database, on a simulated network and clock.
 import json
 import keys { FakeKeys }
+import sql
 import tasks
 import server/access_test { Customer }
 import server/db { Schema }
+import server/request_search
 import server/scenarios { TestClient, anonymous, as_user, kill, start }
 import server/test_db
 import server/two_worlds
@@ -142,6 +144,32 @@ test "the database refuses such a sail too" {
   })
 }
 
+test "the database refuses a sail or a space that lies flat, whichever edge is the longest" {
+  with_server(() => {
+    _ = admin().post("/sails", sail())
+    _ = add_customer("ann").post("/boats", boat())
+    with db.Pool = db.new_pool(), db.Db = test_db.of_scene() {
+      for longest in [7999, 8000] {
+        for (luff, leech, foot) in [
+          (longest, 5000, 3000),
+          (3000, longest, 5000),
+          (5000, 3000, longest),
+        ] {
+          expect is_saved("update sail set luff_mm = {luff}, leech_mm = {leech}, foot_mm = {foot}")
+            == (longest == 7999)
+          expect is_saved("update boat set luff_mm = {luff}, leech_mm = {leech}, foot_mm = {foot}")
+            == (longest == 7999)
+        }
+      }
+    }
+  })
+}
+
+fn is_saved(update: Sql) -> Bool {
+  db.transaction(tx => tx.execute(db.unchecked(update))) catch _ { return false }
+  true
+}
+
 test "the stock, the boats and the rates outlast a restart" {
   with_server(() => {
     ann = add_customer("ann")
@@ -246,6 +274,16 @@ test "a sail that an earlier build saved with an area past its head is still mat
     expect ann.get("/sails").int_at("items.0.reinforced_areas.0.outline.2.y_mm") == 8130
     expect ann.get("/boats/1/matches").int_at("total") == 1
     expect admin().put("/sails/1", sail()).status() == 200
+  })
+}
+
+test "a sail may have 32 areas of 16 points, and no more" {
+  with_server(() => {
+    for (areas, points, status) in [(32, 16, 201), (33, 16, 400), (32, 17, 400)] {
+      area = uncuttable(List.filled_by(points, at => (10 * at, at * at)))
+      sent = sail(areas: List.filled(areas, area).join(","))
+      expect admin().post("/sails", sent).status() == status
+    }
   })
 }
 
@@ -495,4 +533,14 @@ test "nor can they tell that she has one, unless they add their own" {
     },
     except: ["POST /boats"],
   )
+}
+
+fn set_up_with_staff(name: Str) -> Customer {
+  customer = set_up_customer(name)
+  Customer { people: customer.staff + customer.people }
+}
+
+test "generated requests from staff and customers never get a 500" (seed: request_search.Seed) {
+  set_time_limit(5m)
+  request_search.run(with_stock, seed, set_up_with_staff, requests: 150)
 }
