@@ -83,11 +83,33 @@ def check_cut(cut, finished, sail, space):
         assert min(gaps) > 4 or max(gaps) < -4, (cut, area)
 
 
-def check_match(match, sail, boat):
+def cost_of(line, rates):
+    if line["work"] == "corner_fitting":
+        return rates[line["fitting"] + "_cents"]
+    if line["work"] == "edge_fitting":
+        return rates[line["fitting"] + "_cents_per_metre"] * line["length_mm"] / 1000
+    return rates["cut_cents"] + rates["cut_cents_per_metre"] * line["length_mm"] / 1000
+
+
+def area_m2(edges):
+    half = sum(edges.values()) / 2
+    return math.sqrt(half * math.prod(half - length for length in edges.values())) / 1e6
+
+
+def check_match(match, sail, boat, rates):
     quote, space, finished = match["quote"], corners(boat["space"]), corners(match["edges"])
     costs = [line["cost_cents"] for line in quote["alterations"]]
     assert quote["total_cents"] == sail["price_cents"] + sum(costs)
-    assert match["fittings"]["luff"] == "hanks"
+    assert all(abs(line["cost_cents"] - cost_of(line, rates)) <= 0.5 for line in quote["alterations"])
+    assert match["fittings"] == {**sail["fittings"], "luff": "hanks"}
+    assert match["kind"] == ("recut" if "cut" in match else "new_fittings")
+
+    # Rounding a clew by half a millimetre changes an area by a quarter of the luff.
+    area, room = area_m2(match["edges"]), area_m2(boat["space"])
+    area_error, room_error = (edges["luff_mm"] / 4e6 for edges in (match["edges"], boat["space"]))
+    assert abs(match["area_m2"] - area) <= 0.005 + area_error
+    assert match["fill_percent"] <= 100 * (area + area_error) / (room - room_error)
+    assert match["fill_percent"] + 1 > 100 * (area - area_error) / (room + room_error)
 
     # The server allows 2 mm, between two clews that it has rounded.
     assert match["edges"]["luff_mm"] <= boat["space"]["luff_mm"]
@@ -114,8 +136,9 @@ def check_boat(luff, stock):
     totals = [match["quote"]["total_cents"] for match in matches]
     assert len({match["sail_id"] for match in matches}) == total and totals == sorted(totals)
     assert any(match["kind"] == "recut" for match in matches)
+    rates = call("GET", "/rates")
     for match in matches:
-        check_match(match, stock[match["sail_id"]], boat)
+        check_match(match, stock[match["sail_id"]], boat, rates)
 
 
 def wait_until_ready():
