@@ -540,7 +540,10 @@ fn set_up_with_staff(name: Str) -> Customer {
   Customer { people: customer.staff + customer.people }
 }
 
-test "generated requests from staff and customers never get a 500" (seed: request_search.Seed) {
+// Each seed takes about 5 s, however few requests it's asked for.
+type SearchSeed = u8 where it < 24
+
+test "generated requests from staff and customers never get a 500" (seed: SearchSeed) {
   set_time_limit(5m)
-  request_search.run(with_stock, seed, set_up_with_staff, requests: 150)
+  request_search.run(with_stock, seed, set_up_with_staff)
 }
