@@ -63,9 +63,7 @@ proof fn cosines_give_length(length: Int, scaled_square: Int, cut: Cut, edges: E
   }
 
   scaling_keeps_root(length, scaled_square, a * b, a * b)
-  prove shape.is_nearest_root(length, gap, square(a * b))
   scaling_keeps_root(length, gap, square(a * b), square(2 * luff))
-  prove square(gap_scale(cut, edges)) == square(a * b) * square(2 * luff)
 }
 
 // The square of the length of `head` luffs plus `clew` feet, laid end to end.

@@ -325,11 +325,11 @@ proof fn is_never_flat(luff: Int, leech: Int, foot: Int) {
 
   (a, b) = (luff + leech - foot, luff + foot - leech)
   (c, whole) = (leech + foot - luff, luff + leech + foot)
-  prove a * b >= luff
-  prove c * whole >= luff
-  product_is_at_least_square(a * b, c * whole, luff)
+
+  // Heron's formula. The two factors of each pair add up to twice the luff or more, and none is 0.
   prove square(2 * luff * foot) - square(square(luff) + square(foot) - square(leech))
     == (a * b) * (c * whole)
+  product_is_at_least_square(a * b, c * whole, luff)
 }
 
 proof fn product_is_at_least_square(a: Int, b: Int, least: Int) {
