@@ -82,6 +82,19 @@ pub fn Shape.corner(self, corner: Corner) -> Point {
   }
 }
 
+// The claims about cuts call these too, so a slip in one wouldn't show there.
+claim every shape: Shape {
+  shape.corner(:head) == shape.head
+    and shape.corner(:tack) == shape.tack
+    and shape.corner(:clew) == shape.clew
+}
+
+claim every edges: Edges {
+  edges.length(:luff) == edges.luff_mm
+    and edges.length(:leech) == edges.leech_mm
+    and edges.length(:foot) == edges.foot_mm
+}
+
 // Lays the triangle out, with its clew on the nearest millimetre.
 pub fn Edges.shape(self) -> Shape {
   claim result.tack == Point { x_mm: 0, y_mm: 0 }, result.head == Point { x_mm: 0, y_mm: @luff_mm }
