@@ -12,6 +12,7 @@ from concurrent.futures import ThreadPoolExecutor
 
 ORDINARY_SAILS = int(os.environ.get("ORDINARY_SAILS", 1000))
 LARGEST_SAILS = int(os.environ.get("LARGEST_SAILS", 100))
+CROWDED_SAILS = int(os.environ.get("CROWDED_SAILS", 600))
 TOKEN = "the-admin-token-for-this-script"
 ENDS = {"luff": ("tack", "head"), "leech": ("head", "clew"), "foot": ("tack", "clew")}
 rng = random.Random(1)
@@ -48,16 +49,37 @@ def random_area(edges, point_count):
     shape, weights = corners(edges), [rng.uniform(0.1, 1) for _ in range(3)]
     centre = sum(corner * weight for corner, weight in zip(shape.values(), weights)) / sum(weights)
     ring = [centre + edges["foot_mm"] / 50 * 1j ** (4 * n / point_count) for n in range(point_count)]
-    outline = [{"x_mm": round(point.real), "y_mm": round(point.imag)} for point in ring]
+    return uncuttable(ring)
+
+
+def uncuttable(points):
+    outline = [{"x_mm": round(point.real), "y_mm": round(point.imag)} for point in points]
     return {"name": "patch", "uncuttable": True, "outline": outline}
 
 
-def add_sail(luff, area_count, point_count):
+def bands(edges, corner, count):
+    """Overlapping bands right across the sail, from the corner to the edge opposite it."""
+    shape = corners(edges)
+    near = shape.pop(corner)
+    start, end = (far - near for far in shape.values())
+    across = [start + (end - start) * n / 7 for n in range(8)]
+    depths = [(0.02 + 0.95 * n / count, 0.025 + 0.95 * (n + 1) / count) for n in range(count)]
+    return [
+        uncuttable([near + low * way for way in across] + [near + high * way for way in across[::-1]])
+        for low, high in depths
+    ]
+
+
+def add_random_sail(luff, area_count, point_count):
     edges = random_edges(luff)
+    return add_sail(edges, [random_area(edges, point_count) for _ in range(area_count)])
+
+
+def add_sail(edges, areas):
     return call("POST", "/sails", {
         "name": "sail", "price_cents": rng.randrange(100_000_001), "cloth_gsm": 280, "edges": edges,
         "fittings": {"head": "ring", "tack": "ring", "clew": "ring", "luff": "slides", "foot": "plain"},
-        "reinforced_areas": [random_area(edges, point_count) for _ in range(area_count)],
+        "reinforced_areas": areas,
     })
 
 
@@ -141,6 +163,20 @@ def check_boat(luff, stock):
         check_match(match, stock[match["sail_id"]], boat, rates)
 
 
+def check_crowded_stock():
+    """Sails that can't be cut anywhere don't keep a customer from the ones that can."""
+    boat = call("POST", "/boats", {"name": "boat", "space": random_edges(8000)})
+    path = f"/boats/{boat['id']}/matches"
+    before = call("GET", path)
+    for _ in range(CROWDED_SAILS):
+        edges = random_edges(12_000)
+        add_sail(edges, bands(edges, "tack", 32))
+
+    started = time.monotonic()
+    assert call("GET", path) == before and before["total"] > 0
+    print(f"With {CROWDED_SAILS} crowded sails too, it took {time.monotonic() - started:.2f} s")
+
+
 def wait_until_ready():
     for _ in range(300):
         try:
@@ -154,10 +190,11 @@ with open("server.log", "w") as log:
     server = subprocess.Popen([os.environ["PROGRAM"]], env={**os.environ, "ADMIN_TOKEN": TOKEN}, stderr=log)
 try:
     wait_until_ready()
-    sails = [add_sail(rng.randrange(5000, 16_000), 6, 4) for _ in range(ORDINARY_SAILS)]
-    sails += [add_sail(88_000, 32, 16) for _ in range(LARGEST_SAILS)]
+    sails = [add_random_sail(rng.randrange(5000, 16_000), 6, 4) for _ in range(ORDINARY_SAILS)]
+    sails += [add_random_sail(88_000, 32, 16) for _ in range(LARGEST_SAILS)]
     for luff in 8000, 70_000:
         check_boat(luff, {sail["id"]: sail for sail in sails})
+    check_crowded_stock()
 finally:
     server.terminate()
     server.wait()
