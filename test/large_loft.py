@@ -2,6 +2,7 @@
 """Stocks the built server with many sails, some as large and detailed as it allows, and checks
 every match against geometry that's worked out here, in floats, from the edge lengths alone."""
 import http.client
+import itertools
 import json
 import math
 import os
@@ -26,7 +27,7 @@ def call(method, path, body=None):
     text = reply.read()
     connection.close()
     assert reply.status < 300, (method, path, reply.status, text)
-    return json.loads(text)
+    return text and json.loads(text)
 
 
 def corners(edges):
@@ -68,6 +69,16 @@ def bands(edges, corner, count):
         uncuttable([near + low * way for way in across] + [near + high * way for way in across[::-1]])
         for low, high in depths
     ]
+
+
+def chain(edges, corner, count):
+    """Narrow patches end to end, from the corner toward some place on the edge opposite it."""
+    shape = corners(edges)
+    near = shape.pop(corner)
+    start, end = (far - near for far in shape.values())
+    step = (start + (end - start) * rng.uniform(0.3, 0.7)) * 0.9 / count
+    oval = [complex(point.real / 2, point.imag / 100) for point in (1j ** (n / 4) for n in range(16))]
+    return [uncuttable([near + step * (n + 1 + point) for point in oval]) for n in range(count)]
 
 
 def add_random_sail(luff, area_count, point_count):
@@ -163,6 +174,29 @@ def check_boat(luff, stock):
         check_match(match, stock[match["sail_id"]], boat, rates)
 
 
+def seconds_to_match(boat, sail):
+    """The fastest of several tries, which a busy machine affects least."""
+    times = []
+    for _ in range(7):
+        started = time.monotonic()
+        call("GET", f"/boats/{boat['id']}/matches/{sail['id']}")
+        times.append(time.monotonic() - started)
+    call("DELETE", f"/sails/{sail['id']}")
+    return min(times)
+
+
+def check_time_grows_with_areas():
+    """Eight times the areas take at most eight times as long, however they're laid out or listed."""
+    orders = [list, lambda areas: areas[::-1], lambda areas: rng.sample(areas, len(areas))]
+    for layout, corner, order in itertools.product([bands, chain], ["tack", "head", "clew"], orders):
+        edges = random_edges(rng.randrange(9000, 16_000))
+        boat = call("POST", "/boats", {"name": "boat", "space": random_edges(rng.randrange(7000, 8500)),
+                                       "min_fill_percent": 1})
+        few, many = (seconds_to_match(boat, add_sail(edges, order(layout(edges, corner, count))))
+                     for count in (4, 32))
+        assert many <= 8 * few, f"{layout.__name__} from the {corner}: {many / few:.0f} times as long"
+
+
 def check_crowded_stock():
     """Sails that can't be cut anywhere don't keep a customer from the ones that can."""
     boat = call("POST", "/boats", {"name": "boat", "space": random_edges(8000)})
@@ -194,6 +228,7 @@ try:
     sails += [add_random_sail(88_000, 32, 16) for _ in range(LARGEST_SAILS)]
     for luff in 8000, 70_000:
         check_boat(luff, {sail["id"]: sail for sail in sails})
+    check_time_grows_with_areas()
     check_crowded_stock()
 finally:
     server.terminate()
