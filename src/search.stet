@@ -41,11 +41,8 @@ fn Sweep.consider(edit self, direction: Int, sail: Sail, space: Shape) {
   least_scale = (F64(to_beat) / (from * to)).sqrt()
   if least_scale >= 1.0 { return }
 
-  var scale = min(1.0, largest_scale(@wedge.hoisted(@new_edge, from, to), space, @new_edge))
-  while scale > least_scale {
-    scale = @wedge.scale_to_pass_area(from, to, scale) else break
-  }
-
+  fitting = min(1.0, largest_scale(@wedge.hoisted(@new_edge, from, to), space, @new_edge))
+  scale = @wedge.largest_clear_scale(from, to, least_scale, fitting) else return
   from_mm = whole_mm(scale * from) else return
   to_mm = whole_mm(scale * to) else return
   if from_mm * to_mm <= to_beat { return }
@@ -140,23 +137,44 @@ fn largest_scale(sail: Hoisted, space: Shape, new_edge: Edge) -> F64 {
   scale
 }
 
-// If the cut at this scale touches an uncuttable area, returns the smaller scale that puts the area
-// in the offcut.
-fn Wedge.scale_to_pass_area(self, from: F64, to: F64, scale: F64) -> F64? {
+// The largest scale in the range at which the cut clears every uncuttable area. An area that's in
+// the way goes with the offcut. This runs for every direction, so it measures each area only once.
+fn Wedge.largest_clear_scale(self, from: F64, to: F64, above: F64, at_most: F64) -> F64? {
   weights = Slanted { from: 1.0 / from, to: 1.0 / to }
   margin = F64(clearance_mm) * (@step_aft.dot(weights).abs() + @step_up.dot(weights).abs())
+  var scale = at_most, kept = List<Blocked>()
   for outline in @uncuttable {
-    var low = F64.infinity(), high = -F64.infinity()
-    for point in outline {
-      reached_at = point.dot(weights)  // The scale at which the cut goes through the point.
-      low = min(low, reached_at)
-      high = max(high, reached_at)
-    }
+    if scale <= above { return none }
 
-    if low - margin <= scale <= high + margin { return low - margin - 0.000_001 }
+    blocked = Blocked(outline, weights, margin)
+    scale = blocked.passed_from(scale)
+    if above < blocked.high < scale { kept.push(blocked) }
   }
 
-  none
+  // Passing a later area may have moved the cut onto one of these. Going from the outside in, one
+  // more look at each is enough.
+  kept.sort_by(blocked => -blocked.low)
+  for blocked in kept { scale = blocked.passed_from(scale) }
+
+  if scale > above { scale } else { none }
+}
+
+// The scales at which a cut would come too near one uncuttable area.
+data Blocked { low: F64, high: F64 }
+
+fn Blocked.new(outline: [Slanted], weights: Slanted, margin: F64) -> Blocked {
+  var low = F64.infinity(), high = -F64.infinity()
+  for point in outline {
+    reached_at = point.dot(weights)  // The scale at which the cut goes through the point.
+    low = min(low, reached_at)
+    high = max(high, reached_at)
+  }
+
+  Blocked { low: low - margin, high: high + margin }
+}
+
+fn Blocked.passed_from(self, scale: F64) -> F64 {
+  if @low <= scale <= @high { @low - 0.000_001 } else { scale }
 }
 
 fn Slanted.dot(self, other: Slanted) -> F64 { @from * other.from + @to * other.to }
