@@ -108,6 +108,18 @@ test "a sail isn't offered if too little of it is left" {
   expect offer_for(tall_and_thin, Boat { ..sloop(), min_fill_percent: 60 }).fill_percent == 66
 }
 
+test "a customer who wants the space filled is offered the cut that leaves exactly that" {
+  (edges, space, exact) = each(
+    (triangle(8127, 9522, 3422), triangle(8127, 8592, 3004), Cut(:foot, 8127, 8592)),
+    (triangle(13_268, 13_183, 3819), triangle(11_225, 11_240, 3819), Cut(:leech, 3819, 11_225)),
+    (triangle(18_495, 20_143, 6857), triangle(12_522, 13_659, 5036), Cut(:luff, 13_659, 5036)),
+  )
+  expect exact.applied_to(mainsail(edges)) == space
+
+  offer = offer_for(edges, Boat { name: "any", space, min_fill_percent: 100 })
+  expect offer.cut == exact and offer.edges == space and offer.fill_percent == 100
+}
+
 test "any sail and boat get an offer or a reason, and a recut sail needs no second cut" (
   edges: Edges,
   boat: Boat,
