@@ -53,6 +53,12 @@ pub fn Offer.new(sail: Sail, boat: Boat, rates: Rates) -> Offer {
       and not sail.edges.shape().fits_in(boat.space.shape())
       and every edge: Edge { not has_recut(edge, sail, boat) })
 
+  // This doesn't take the search's word. A sail that can be cut to the very measurements that the
+  // customer entered is never turned down for want of a cut.
+  claim every made: Cut {
+    if made.applied_to(sail) == boat.space { never (fails Mismatch.no_cut_fits) }
+  }
+
   if sail.cloth_gsm < boat.min_cloth_gsm { fail Mismatch.cloth_too_light }
   if sail.cloth_gsm > boat.max_cloth_gsm { fail Mismatch.cloth_too_heavy }
 
