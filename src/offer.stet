@@ -91,7 +91,7 @@ fn all_recuts(sail: Sail, boat: Boat, rates: Rates) -> List<Offer> {
 fn recut(new_edge: Edge, sail: Sail, boat: Boat, rates: Rates) -> Offer? {
   claim (result is not none) == has_recut(new_edge, sail, boat)
 
-  offer_with(try search.largest_cut(sail, boat.space.shape(), new_edge), sail, boat, rates)
+  offer_with(try search.largest_cut(sail, boat.space, new_edge), sail, boat, rates)
 }
 
 // The claims above call this too, so it has its own. `Shape.fits_in` says what a fit is.
@@ -111,7 +111,7 @@ fn fills_enough(edges: Edges, boat: Boat) -> Bool {
 
 // The search finds a cut for this edge, and what that leaves will do.
 spec fn has_recut(new_edge: Edge, sail: Sail, boat: Boat) -> Bool {
-  search.largest_cut(sail, boat.space.shape(), new_edge) is some(found)
+  search.largest_cut(sail, boat.space, new_edge) is some(found)
     and found.applied_to(sail) is some(left)
     and suits(left, boat)
 }

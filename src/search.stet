@@ -6,14 +6,34 @@
 // allowed.
 import ./cut { Cut, clearance_mm }
 import ./sail { Sail }
-import ./shape { Edge, Length, Point, Shape, fit_slack_mm }
+import ./shape { Edge, Edges, Length, Point, Shape, fit_slack_mm }
 
 // A direction is that of a cut from one end of the old edge, and is numbered by how many of these
 // parts it takes off at the other end. 0 is parallel to the old edge, and the sign says which end.
 const parts = 32_768
 const coarse_step = 32
 
-pub fn largest_cut(sail: Sail, space: Shape, new_edge: Edge) -> Cut? {
+pub fn largest_cut(sail: Sail, space: Edges, new_edge: Edge) -> Cut? {
+  claim every made: Cut {
+    if made.new_edge == new_edge and made.applied_to(sail) == space { result == made }
+  }
+
+  // A cut that fills the space has nothing to spare, so the sweep would usually miss it.
+  room = space.shape()
+  full = Cut(new_edge, space.length(new_edge.previous()), space.length(new_edge.next()))
+  prove room.fits_in(room)
+  prove every made: Cut {
+    if made.new_edge == new_edge and made.applied_to(sail) == space { made == full }
+  }
+
+  if full.applied_to(sail) is some(left) {
+    if left.shape().fits_in(room) and left.shape().twice_area() >= room.twice_area() { return full }
+  }
+
+  best_by_sweep(sail, room, new_edge)
+}
+
+fn best_by_sweep(sail: Sail, space: Shape, new_edge: Edge) -> Cut? {
   var sweep = Sweep { wedge: Wedge(sail, new_edge), new_edge }
   for tilt in 0..parts by coarse_step {
     sweep.consider(tilt, sail, space)

@@ -6,7 +6,7 @@ import ./samples { mainsail, patch, sample_rates, sloop, triangle }
 import ./shape { Edges }
 
 fn best_left(sail: Sail, new_edge: Edge, space: Edges = sloop().space) -> Edges? {
-  (try largest_cut(sail, space.shape(), new_edge)).applied_to(sail)
+  (try largest_cut(sail, space, new_edge)).applied_to(sail)
 }
 
 expect best_left(mainsail(triangle(9000, 9657, 3500)), :leech) == sloop().space
@@ -67,13 +67,13 @@ fn best_by_trying_all(sail: Sail, space: Shape, new_edge: Edge) -> Int {
 
 test "the sweep does as well as any cut that has a centimetre to spare" (seed: u64) {
   var rng = random.new(seed)
-  (edges, space) = (random_triangle(edit rng, 5000), random_triangle(edit rng, 4000).shape())
+  (edges, space) = (random_triangle(edit rng, 5000), random_triangle(edit rng, 4000))
   sail = mainsail(edges, List.filled_by(rng.below(6), _ => random_patch(edit rng, edges.shape())))
   for new_edge in Edge.all {
     found = largest_cut(sail, space, new_edge)
         .map(cut => cut.from.from_kept_corner_mm * cut.to.from_kept_corner_mm)
       else 0
-    expect found >= best_by_trying_all(sail, space, new_edge)
+    expect found >= best_by_trying_all(sail, space.shape(), new_edge)
   }
 }
 
@@ -92,7 +92,7 @@ test "no customer is told that no cut fits, if one has a centimetre to spare" (s
 }
 
 test "whatever the two triangles are, a cut that's found fits" (sail: Edges, space: Edges) {
-  if largest_cut(mainsail(sail), space.shape(), each(Edge.all)) is some(found) {
+  if largest_cut(mainsail(sail), space, each(Edge.all)) is some(found) {
     expect found.applied_to(mainsail(sail)) is some(left) and left.shape().fits_in(space.shape())
   }
 }
