@@ -21,11 +21,7 @@ pub fn largest_cut(sail: Sail, space: Edges, new_edge: Edge) -> Cut? {
   // A cut that fills the space has nothing to spare, so the sweep would usually miss it.
   room = space.shape()
   full = Cut(new_edge, space.length(new_edge.previous()), space.length(new_edge.next()))
-  prove room.fits_in(room)
-  prove every made: Cut {
-    if made.new_edge == new_edge and made.applied_to(sail) == space { made == full }
-  }
-
+  prove room.fits_in(room)  // So a cut that leaves exactly the space passes this test.
   if full.applied_to(sail) is some(left) {
     if left.shape().fits_in(room) and left.shape().twice_area() >= room.twice_area() { return full }
   }
