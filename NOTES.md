@@ -11,6 +11,18 @@
   can issue a new token for any account, and sign in with it. That ends the customer's own token.
 - **Is it a secret how many boats there are?** Not for now. All boats are numbered in one series, so
   a new one's id tells its owner how many were entered before it, though nothing about them.
+- **How is a member of staff locked out?** For now, by issuing their account a new token. Accounts
+  can't be listed or closed, so any other tokens that they issued have to be replaced id by id.
+- **Should account 1 have a second token?** For now staff can issue it one. That doesn't end
+  `ADMIN_TOKEN`, and changing `ADMIN_TOKEN` doesn't end that. The alternative is to refuse to issue it.
+- **Should a customer's requests be limited?** Not for now, since staff add each account. One who
+  asks for matches 100 times at once slows everyone's, and each `idempotency-key` that they send
+  takes about 500 bytes for a day.
+- **How much room does a cut need?** For now 5 mm from an uncuttable area, with nothing for the hem.
+  A cut that only just passes between two areas may be missed: in trials on a 10 m sail, a 14 mm gap
+  was found less than half of the time, and an 18 mm gap always.
+- **Is a luff that's 1 mm too long worth a recut?** For now yes, at the full price of a cut. Only the
+  clew has an allowance.
 - **Should customers sign themselves up?** For now staff add each account, and hand out its token.
 
 ## Rules that must always hold
