@@ -104,6 +104,44 @@ test "staff who were added by the route can do all that the first can, until the
   })
 }
 
+// Returns a client who has the new token.
+fn restart_with_admin_token(token: Str) -> TestClient {
+  Keys.put("ADMIN_TOKEN", token.bytes)
+  start([])
+  with_token("admin", token)
+}
+
+test "staff can't issue a token for account 1, which would outlast their own" {
+  with_server(() => {
+    for staff in [admin(), add_staff("clerk")] {
+      refused = staff.post("/accounts/1/token", "")
+      expect refused.status() == 409 and refused.text_at("code") == "admin_token_is_a_setting"
+    }
+
+    expect admin().get("/rates").status() == 200
+  })
+}
+
+const tokens_of_earlier_build: Sql = """
+  update account set token_hash = sha256('issued for account 1') where id = 1;
+  insert into account (name, role, token_hash)
+    values ('clerk', 'staff', sha256('issued for clerk')), ('ann', 'customer', sha256('issued for ann'))
+  """
+
+test "of the tokens that an earlier build issued, only account 1's stops working" {
+  test_db.run(main, database.Migrations.steps, inserts: [tokens_of_earlier_build], () => {
+    expect with_token("clerk", "issued for clerk").post("/sails", sail()).status() == 201
+    expect with_token("ann", "issued for ann").get("/sails/1").status() == 200
+    expect admin().delete("/sails/1").status() == 204
+
+    leaver = with_token("leaver", "issued for account 1")
+    expect leaver.get("/rates").status() == 401
+
+    _ = restart_with_admin_token("the admin's second token")
+    expect leaver.post("/accounts", account("eve", "staff")).status() == 401
+  })
+}
+
 test "only staff record a sail" {
   with_server(() => {
     expect anonymous().post("/sails", sail()).status() == 401
