@@ -13,8 +13,6 @@
   a new one's id tells its owner how many were entered before it, though nothing about them.
 - **How is a member of staff locked out?** For now, by issuing their account a new token. Accounts
   can't be listed or closed, so any other tokens that they issued have to be replaced id by id.
-- **Should account 1 have a second token?** For now staff can issue it one. That doesn't end
-  `ADMIN_TOKEN`, and changing `ADMIN_TOKEN` doesn't end that. The alternative is to refuse to issue it.
 - **Should a customer's requests be limited?** Not for now, since staff add each account. One who
   asks for matches 100 times at once slows everyone's, and each `idempotency-key` that they send
   takes about 500 bytes for a day.
@@ -32,6 +30,7 @@
 4. Each quote equals the sail's price plus its listed alterations.
 5. A sail that's offered for my boat fits it, once the listed work is done.
 6. Only staff change the stock and the prices, and no other customer sees or changes my boats.
+7. Only the current `ADMIN_TOKEN` signs in as account 1.
 
 ## Other rules
 - Lengths are whole millimetres, from 1 mm to 100 m. Edges that lie flat, such as 3, 5 and 8 m, aren't

@@ -14,6 +14,7 @@
 // - A reinforced area is recorded well off its sail. `sail.NewSail` can't hold one.
 // - A customer changes the stock or the rates, or reaches another's boat. A statement can only name
 //   a table through access.stet, the claims below cover every route, and main.tests tries each.
+// - Anything but the current ADMIN_TOKEN signs in as account 1. That's a claim on `access.sign_in`.
 
 import cores
 import keys
