@@ -31,6 +31,8 @@
 5. A sail that's offered for my boat fits it, once the listed work is done.
 6. Only staff change the stock and the prices, and no other customer sees or changes my boats.
 7. Only the current `ADMIN_TOKEN` signs in as account 1.
+8. Every account that can sign in is shown as able to, with its true role, on a list that only staff
+   can read.
 
 ## Other rules
 - Lengths are whole millimetres, from 1 mm to 100 m. Edges that lie flat, such as 3, 5 and 8 m, aren't

@@ -59,6 +59,11 @@ fn add_routes(edit router: http.Router<Text>) {
       or route.text == "GET /healthz" and not route.writes
   }
 
+  // Only staff read the accounts.
+  claim before http.Router.adds(_, route, _) {
+    route.entry is :staff or not route.text.starts_with("GET /accounts")
+  }
+
   accounts.add_routes(edit router)
   sails.add_routes(edit router)
   boats.add_routes(edit router)

@@ -142,6 +142,50 @@ test "of the tokens that an earlier build issued, only account 1's stops working
   })
 }
 
+// Adds accounts 2 to 5, and returns those that have tokens: 2, 3 and 5.
+fn add_bench_buyer_and_spare() -> (TestClient, TestClient, TestClient) {
+  (bench, buyer) = (add_staff("Bench"), add_customer("Buyer"))
+  _ = admin().post("/accounts", account("Walk-in", "customer"))
+  (bench, buyer, add_account("Spare", "staff", added_by: bench))
+}
+
+fn listed_account(id: Int, name: Str, role: Str, can_sign_in: Bool) -> Text {
+  json.object()
+    .int("id", id)
+    .text("name", name)
+    .text("role", role)
+    .put("can_sign_in", can_sign_in)
+    .finish()
+}
+
+test "only staff list the accounts, in order of id and a page at a time" {
+  with_server(() => {
+    (bench, buyer, _) = add_bench_buyer_and_spare()
+    expect buyer.get("/accounts").status() == 403 and anonymous().get("/accounts").status() == 401
+
+    // Postgres moves a row that's changed, but it keeps its place here.
+    expect admin().post("/accounts/3/token", "").status() == 201
+
+    items = [
+      listed_account(1, "admin", "staff", can_sign_in: true),
+      listed_account(2, "Bench", "staff", can_sign_in: true),
+      listed_account(3, "Buyer", "customer", can_sign_in: true),
+      listed_account(4, "Walk-in", "customer", can_sign_in: false),
+      listed_account(5, "Spare", "staff", can_sign_in: true),
+    ]
+    for staff in [admin(), bench] {
+      expect staff.get("/accounts").body == "\{\"items\":[{items.join(",")}]}"
+    }
+
+    first = admin().get("/accounts?limit=2")
+    second = admin().get("/accounts?limit=2&after={first.text_at("next")}")
+    third = admin().get("/accounts?limit=2&after={second.text_at("next")}")
+    expect first.json_at("items") == "[{items[..2].join(",")}]"
+    expect second.json_at("items") == "[{items[2..4].join(",")}]"
+    expect third.body == "\{\"items\":[{items[4]}]}"
+  })
+}
+
 test "only staff record a sail" {
   with_server(() => {
     expect anonymous().post("/sails", sail()).status() == 401
