@@ -11,8 +11,6 @@
   can issue a new token for any account, and sign in with it. That ends the customer's own token.
 - **Is it a secret how many boats there are?** Not for now. All boats are numbered in one series, so
   a new one's id tells its owner how many were entered before it, though nothing about them.
-- **How is a member of staff locked out?** For now, by issuing their account a new token. Accounts
-  can't be listed or closed, so any other tokens that they issued have to be replaced id by id.
 - **Should a customer's requests be limited?** Not for now, since staff add each account. One who
   asks for matches 100 times at once slows everyone's, and each `idempotency-key` that they send
   takes about 500 bytes for a day.
@@ -33,6 +31,7 @@
 7. Only the current `ADMIN_TOKEN` signs in as account 1.
 8. Every account that can sign in is shown as able to, with its true role, on a list that only staff
    can read.
+9. Once a token has been ended or replaced, no request that's sent with it afterwards is accepted.
 
 ## Other rules
 - Lengths are whole millimetres, from 1 mm to 100 m. Edges that lie flat, such as 3, 5 and 8 m, aren't
@@ -60,3 +59,4 @@
   Staff delete a sail when it's sold.
 - Matches that cost the same are in the order that their sails were recorded.
 - A customer may have 100 boats. Staff can't see them.
+- Issuing or ending a token takes effect each time, even under an `idempotency-key` that was used before.

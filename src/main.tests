@@ -186,6 +186,98 @@ test "only staff list the accounts, in order of id and a page at a time" {
   })
 }
 
+fn ids_that_can_sign_in() -> List<Int> {
+  listed = admin().get("/accounts")
+  var ids = List<Int>()
+  for at in 0..listed.int_at("items.size") {
+    if listed.json_at("items.{at}.can_sign_in") == "true" {
+      ids.push(listed.int_at("items.{at}.id"))
+    }
+  }
+
+  ids
+}
+
+test "staff can't end account 1's token" {
+  with_server(() => {
+    for staff in [admin(), add_staff("clerk")] {
+      refused = staff.delete("/accounts/1/token")
+      expect refused.status() == 409 and refused.text_at("code") == "admin_token_is_a_setting"
+    }
+
+    expect ids_that_can_sign_in() == [1, 2]
+  })
+}
+
+test "a customer or a stranger can't issue or end a token, whatever the id" {
+  with_server(() => {
+    (_, buyer, _) = add_bench_buyer_and_spare()
+    before = admin().get("/accounts").body
+    for (caller, status) in [(buyer, 403), (anonymous(), 401)] {
+      for id in ["1", "2", "3", "999", "-1", "99999999999999999999", "me"] {
+        expect caller.post("/accounts/{id}/token", "").status() == status
+        expect caller.delete("/accounts/{id}/token").status() == status
+      }
+    }
+
+    expect admin().get("/accounts").body == before
+  })
+}
+
+test "staff end a token, even their own, and no other token ends" {
+  with_server(() => {
+    (bench, buyer, spare) = add_bench_buyer_and_spare()
+    ended = admin().delete("/accounts/2/token")
+    expect ended.status() == 204 and ended.body == ""
+    expect bench.get("/rates").status() == 401
+    expect bench.post("/accounts/2/token", "").status() == 401
+    expect ids_that_can_sign_in() == [1, 3, 5] and spare.get("/rates").status() == 200
+
+    for id in [2, 4] {
+      expect admin().delete("/accounts/{id}/token").status() == 204
+    }
+
+    expect admin().delete("/accounts/999/token").status() == 404
+
+    expect spare.delete("/accounts/5/token").status() == 204
+    expect spare.get("/rates").status() == 401
+    expect ids_that_can_sign_in() == [1, 3] and buyer.get("/rates").status() == 200
+  })
+}
+
+test "a new token lets a customer back to their boat, and ended tokens stay so after a restart" {
+  with_server(() => {
+    (bench, buyer, spare) = add_bench_buyer_and_spare()
+    expect buyer.post("/boats", boat()).status() == 201
+    for id in [2, 5, 3] {
+      expect admin().delete("/accounts/{id}/token").status() == 204
+    }
+
+    expect buyer.get("/boats").status() == 401
+
+    returned = with_token("Buyer", admin().post("/accounts/3/token", "").text_at("token"))
+    expect returned.get("/boats").text_at("items.0.name") == "Petrel"
+    expect buyer.get("/boats").status() == 401
+
+    new_admin = restart_with_admin_token("the admin's second token")
+    for ended in [admin(), bench, buyer, spare] { expect ended.get("/rates").status() == 401 }
+    for current in [new_admin, returned] { expect current.get("/rates").status() == 200 }
+  })
+}
+
+test "an idempotency key neither keeps a token from ending nor gets a reply for an ended one" {
+  with_server(() => {
+    _ = add_staff("clerk")
+    for _ in 0..2 {
+      token = admin().post("/accounts/2/token", "").text_at("token")
+      clerk = with_token("clerk", token).with_header("idempotency-key", "k")
+      expect clerk.post("/sails", sail()).status() == 201
+      expect admin().with_header("idempotency-key", "k").delete("/accounts/2/token").status() == 204
+      expect clerk.post("/sails", sail()).status() == 401
+    }
+  })
+}
+
 test "only staff record a sail" {
   with_server(() => {
     expect anonymous().post("/sails", sail()).status() == 401
