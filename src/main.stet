@@ -15,6 +15,9 @@
 // - A customer changes the stock or the rates, or reaches another's boat. A statement can only name
 //   a table through access.stet, the claims below cover every route, and main.tests tries each.
 // - Anything but the current ADMIN_TOKEN signs in as account 1. That's a claim on `access.sign_in`.
+// - A token works after it's been ended or replaced, or an account can sign in without the list
+//   showing it. Sign-in and the list both read an account's one hash afresh, and main.tests
+//   compares them with a model.
 
 import cores
 import keys

@@ -278,6 +278,111 @@ test "an idempotency key neither keeps a token from ending nor gets a reply for 
   })
 }
 
+test "when a leaver renews their token just as it's ended, the list shows whether they still have one" {
+  with_server(() => {
+    leaver = add_staff("leaver")
+    (ended, renewed) = simulate(
+      only: [],
+      () => tasks.all(
+        () => admin().delete("/accounts/2/token"),
+        () => leaver.post("/accounts/2/token", ""),
+      ),
+    )
+    expect ended.status() == 204 and leaver.get("/rates").status() == 401
+
+    is_still_in = renewed.status() == 201
+      and with_token("leaver", renewed.text_at("token")).get("/rates").status() == 200
+    expect ids_that_can_sign_in().has(2) == is_still_in
+  })
+}
+
+type AccountId = Int where 1 <= it <= 5
+type AccountChange = add(Role) | issue_token(AccountId) | end_token(AccountId)
+type AccountStep = send(sender: u8, change: AccountChange) | change_admin_token
+type AccountSteps = List<AccountStep> where it.size <= 12
+
+// A plain model of who may sign in. Account n has `roles[n - 1]`, and `tokens` has all that there
+// have ever been, including the admin's.
+data ModelToken { client: TestClient, id: Int, works: Bool = true }
+data ModelLoft { roles: List<Role>, tokens: List<ModelToken> }
+
+fn ModelLoft.set_token(edit self, id: Int, holder: TestClient?) {
+  for edit token in @tokens {
+    if token.id == id { token.works = false }
+  }
+
+  if holder is some(client) { @tokens.push(ModelToken { client, id }) }
+}
+
+fn ModelLoft.status_for(self, sender: ModelToken, change: AccountChange) -> Int {
+  if not sender.works { return 401 }
+  if @roles[sender.id - 1] is :customer { return 403 }
+
+  match change {
+    :issue_token(1) | :end_token(1) => 409
+    :issue_token(id) | :end_token(id) if id > @roles.size => 404
+    :add(_) | :issue_token(_) => 201
+    :end_token(_) => 204
+  }
+}
+
+fn ModelLoft.send(edit self, sender: ModelToken, change: AccountChange) {
+  reply = match change {
+    :add(role) => sender.client.post("/accounts", account("added", role.name))
+    :issue_token(id) => sender.client.post("/accounts/{id}/token", "")
+    :end_token(id) => sender.client.delete("/accounts/{id}/token")
+  }
+
+  expect reply.status() == @status_for(sender, change)
+  if reply.status() >= 400 { return }
+
+  match change {
+    :add(role) => @roles.push(role)
+    :issue_token(id) => @set_token(id, with_token("account {id}", reply.text_at("token")))
+    :end_token(id) => @set_token(id, none)
+  }
+}
+
+// Asks for the list with each token.
+fn ModelLoft.compare_with_server(self) {
+  for token in @tokens {
+    listed = token.client.get("/accounts")
+    is_staff = @roles[token.id - 1] is :staff
+    expect listed.status() == if not token.works { 401 } else if is_staff { 200 } else { 403 }
+    if listed.status() != 200 { continue }
+
+    expect listed.int_at("items.size") == @roles.size
+    for at, role in @roles {
+      can_sign_in = @tokens.any(held => held.works and held.id == at + 1)
+      expect listed.int_at("items.{at}.id") == at + 1
+      expect listed.text_at("items.{at}.role") == role.name
+      expect listed.json_at("items.{at}.can_sign_in") == "{can_sign_in}"
+    }
+  }
+}
+
+test "only an account's latest token works, until it's ended, and the list agrees" (
+  steps: AccountSteps,
+) {
+  set_time_limit(5m)
+  with_server(() => {
+    var model = ModelLoft { roles: [:staff, :staff, :customer], tokens: [] }
+    for at, client in [admin(), add_staff("clerk"), add_customer("ann")] {
+      model.set_token(at + 1, client)
+    }
+
+    for at, step in steps {
+      match step {
+        :send(sender, change) => model.send(model.tokens[Int(sender) % model.tokens.size], change)
+        :change_admin_token =>
+          model.set_token(1, restart_with_admin_token("the admin's token from step {at}"))
+      }
+
+      model.compare_with_server()
+    }
+  })
+}
+
 test "only staff record a sail" {
   with_server(() => {
     expect anonymous().post("/sails", sail()).status() == 401
