@@ -6,7 +6,7 @@ import tasks
 import server/access_test { Customer }
 import server/db { Schema }
 import server/request_search
-import server/scenarios { TestClient, anonymous, as_user, kill, start }
+import server/scenarios { TestClient, anonymous, as_user, kill, start, wait }
 import server/test_db
 import server/two_worlds
 
@@ -293,6 +293,21 @@ test "when a leaver renews their token just as it's ended, the list shows whethe
     is_still_in = renewed.status() == 201
       and with_token("leaver", renewed.text_at("token")).get("/rates").status() == 200
     expect ids_that_can_sign_in().has(2) == is_still_in
+  })
+}
+
+test "a leaver who holds a request open while their token is ended doesn't get a new one" {
+  with_server(() => {
+    leaver = add_staff("leaver").with_slow_body(2s)
+    (ended, renewed) = tasks.all(
+      () => {
+        wait(1s)
+        admin().delete("/accounts/2/token")
+      },
+      () => leaver.post("/accounts/2/token", "\{}"),
+    )
+    expect ended.status() == 204 and renewed.status() == 401
+    expect ids_that_can_sign_in() == [1]
   })
 }
 
