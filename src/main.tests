@@ -311,6 +311,31 @@ test "a leaver who holds a request open while their token is ended doesn't get a
   })
 }
 
+fn token_hashes() -> List<List<Text?>> {
+  test_db.rows("select token_hash::text from account order by id")
+}
+
+test "once a leaver's token has ended, no request that they'd begun changes anyone's" {
+  set_time_limit(5m)
+  (method, id, sending_time) = (each("POST", "DELETE"), each(2..=5), each(0s, 2s, 10s))
+  with_server(() => {
+    (bench, _, _) = add_bench_buyer_and_spare()
+    leaver = bench.with_slow_body(sending_time)
+    (when_ended, _) = simulate(
+      only: [],
+      () => tasks.all(
+        () => {
+          wait(sending_time / 2)
+          expect admin().delete("/accounts/2/token").status() == 204
+          token_hashes()
+        },
+        () => leaver.call(method, "/accounts/{id}/token", "\{}"),
+      ),
+    )
+    expect token_hashes() == when_ended and not ids_that_can_sign_in().has(2)
+  })
+}
+
 type AccountId = Int where 1 <= it <= 5
 type AccountChange = add(Role) | issue_token(AccountId) | end_token(AccountId)
 type AccountStep = send(sender: u8, change: AccountChange) | change_admin_token
