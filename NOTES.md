@@ -60,3 +60,6 @@
 - Matches that cost the same are in the order that their sails were recorded.
 - A customer may have 100 boats. Staff can't see them.
 - Issuing or ending a token takes effect each time, even under an `idempotency-key` that was used before.
+- While a member of staff has no token, even a request that they sent earlier can't issue or end
+  one. It gets 401. Any other request that's on its way when its token is ended or replaced may
+  still be carried out, if it starts within about 3 s.

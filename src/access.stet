@@ -1,10 +1,12 @@
 // Who is calling, and which rows they may reach. A statement takes each table from one of these
 // functions, and the library adds the owner's condition, so a handler can't forget it.
 
+import error
 import json { Json }
 import keys
 import sql { Row }
 import server/auth
+import server/db { Tx }
 import server/http { MaybeStaff, SignedIn, Staff }
 import server/row_ids { Id }
 import server/tables
@@ -41,6 +43,18 @@ pub fn sign_in(request: http.SignInRequest, admin_token: keys.Key) -> auth.SignI
     if owner.id == admin_id { return :unknown }  // An older database may hold a token for it.
     :found("{owner.id}", Int(owner.role))
   })
+}
+
+// A caller is signed in before their transaction begins, so their token may have been ended since.
+// If it hasn't, the lock makes anyone who ends it wait for this transaction.
+pub fn refuse_if_locked_out(staff: Staff<Text>, edit tx: Tx) {
+  id = staff.id.to_int() else panic("sign_in only gives ids that are numbers")
+  if id == admin_id { return }
+
+  locked = tx.one<Int>("""
+    select id from {accounts_for_staff(staff)} where id = {id} and token_hash is not null for update
+    """)
+  if locked is none { fail error.new(401, "your token has been ended") }
 }
 
 // ## Tables

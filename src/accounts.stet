@@ -52,6 +52,7 @@ fn end_token(staff: Staff<Text>, edit tx: Tx, id: Int) { set_token_hash(staff, e
 
 // The account's last token stops working. `must_change` fails with 404 if no row matches.
 fn set_token_hash(staff: Staff<Text>, edit tx: Tx, id: Int, hash: [u8; 32]?) {
+  access.refuse_if_locked_out(staff, edit tx)
   if id == access.admin_id { fail error.conflict(code: "admin_token_is_a_setting") }
 
   tx.must_change(

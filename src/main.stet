@@ -18,6 +18,8 @@
 // - A token works after it's been ended or replaced, or an account can sign in without the list
 //   showing it. Sign-in and the list both read an account's one hash afresh, and main.tests
 //   compares them with a model.
+// - Staff whose token has been ended get another by a request that was already on its way. Each
+//   change of a token calls `access.refuse_if_locked_out`, and main.tests races the two.
 
 import cores
 import keys

@@ -278,7 +278,7 @@ test "an idempotency key neither keeps a token from ending nor gets a reply for 
   })
 }
 
-test "when a leaver renews their token just as it's ended, the list shows whether they still have one" {
+test "when a leaver renews their token just as it's ended, neither the old nor the new one works" {
   with_server(() => {
     leaver = add_staff("leaver")
     (ended, renewed) = simulate(
@@ -290,9 +290,11 @@ test "when a leaver renews their token just as it's ended, the list shows whethe
     )
     expect ended.status() == 204 and leaver.get("/rates").status() == 401
 
-    is_still_in = renewed.status() == 201
-      and with_token("leaver", renewed.text_at("token")).get("/rates").status() == 200
-    expect ids_that_can_sign_in().has(2) == is_still_in
+    if renewed.status() != 401 {
+      expect with_token("leaver", renewed.text_at("token")).get("/rates").status() == 401
+    }
+
+    expect ids_that_can_sign_in() == [1]
   })
 }
 
