@@ -186,6 +186,17 @@ test "only staff list the accounts, in order of id and a page at a time" {
   })
 }
 
+test "a page has up to 100 accounts" {
+  with_server(() => {
+    for _ in 0..100 { _ = admin().post("/accounts", account("ann", "customer")) }
+
+    first = admin().get("/accounts")
+    expect first.int_at("items.size") == 100
+    expect admin().get("/accounts?after={first.text_at("next")}").int_at("items.0.id") == 101
+    expect admin().get("/accounts?limit=101").status() == 400
+  })
+}
+
 fn ids_that_can_sign_in() -> List<Int> {
   listed = admin().get("/accounts")
   var ids = List<Int>()
