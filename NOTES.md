@@ -1,25 +1,7 @@
 # Notes
 
 ## Open questions
-- **May a sail be raised off its tack, or turned so that another edge is its luff?** Not for now. It
-  is hoisted with its tack at the space's tack and its luff along the space's luff.
-- **How small may a matching sail be?** The spec doesn't say, and any sail fits if enough is cut off.
-  So each boat gives the least share of its space that a sail must fill, which is 70% by default.
-- **Which cut is offered, when several would do?** The one that leaves the most sail, even if a
-  clearly smaller result would be cheaper.
-- **Should a customer's boats be safe from dishonest staff?** No route shows them to staff, but staff
-  can issue a new token for any account, and sign in with it. That ends the customer's own token.
-- **Is it a secret how many boats there are?** Not for now. All boats are numbered in one series, so
-  a new one's id tells its owner how many were entered before it, though nothing about them.
-- **Should a customer's requests be limited?** Not for now, since staff add each account. One who
-  asks for matches 100 times at once slows everyone's, and each `idempotency-key` that they send
-  takes about 500 bytes for a day.
-- **How much room does a cut need?** For now 5 mm from an uncuttable area, with nothing for the hem.
-  A cut that only just passes between two areas may be missed: in trials on a 10 m sail, a 14 mm gap
-  was found less than half of the time, and an 18 mm gap always.
-- **Is a luff that's 1 mm too long worth a recut?** For now yes, at the full price of a cut. Only the
-  clew has an allowance.
-- **Should customers sign themselves up?** For now staff add each account, and hand out its token.
+None.
 
 ## Rules that must always hold
 1. A recut sail lies entirely within its original outline.
@@ -37,9 +19,15 @@
 - Lengths are whole millimetres, from 1 mm to 100 m. Edges that lie flat, such as 3, 5 and 8 m, aren't
   a triangle. A boat's space has to be one too.
 - Edges are straight: roach and luff curve aren't recorded. Nor is whether a sail is a main or a jib.
+- A sail is neither raised nor turned. Its tack is at the space's tack, and its luff along the
+  space's luff.
+- Each boat gives the least share of its space that a sail must fill, which is 70% by default.
 - A sail with three short enough edges still doesn't fit if its clew is below or behind the space.
-- To allow for rounding, a clew may be up to 2 mm outside the space, at a side or a corner.
+- To allow for rounding, a clew may be up to 2 mm outside the space, at a side or a corner. A luff
+  has no allowance, so one that's 1 mm too long doesn't fit uncut.
 - A cut has to leave a triangle, so it keeps one corner and replaces the opposite edge.
+- A cut keeps 5 mm from an uncuttable area, with nothing for the hem. A very tight cut may be missed,
+  so long as README.md gives that limit.
 - If several reasons for no match apply, the cloth's weight is given first, and then `too_small`,
   which is about the uncut sail. One that would be too small only once it's cut gets `no_cut_fits`.
 - A sail that fits uncut is never offered with a cut.
@@ -50,15 +38,21 @@
 - A reinforced area is a polygon of 3 to 16 points, and a sail has up to 32. It's refused if a point
   is more than 25 mm off the sail, at an edge or a corner. Past a slanting edge the limit is less,
   but at least 17 mm. A sail that was saved with an area further past a corner stays in stock.
-- The best cut is found for each of the three edges. Of those within 1% of the largest in area, the
-  cheapest is offered.
+- The cut that leaves the most sail is found for each of the three edges. Of those within 1% of the
+  largest in area, the cheapest is offered, even if a clearly smaller result would cost less.
 - Money is in cents of the loft's one currency, and no price or rate is over 100,000,000. Work that's
   charged by length is rounded to the nearest cent on each line, and half a cent goes up.
 - A new database starts with sample rates, which staff should replace.
 - A quote is worked out afresh from today's stock and rates. It isn't saved and reserves nothing.
   Staff delete a sail when it's sold.
 - Matches that cost the same are in the order that their sails were recorded.
-- A customer may have 100 boats. Staff can't see them.
+- A customer may have 100 boats. No route shows them to staff.
+- The number of boats is no secret. All are numbered in one series, so a new one's id tells its owner
+  how many were entered before it.
+- Staff add each account, and are trusted to issue its tokens, though they could sign in with one and
+  see that customer's boats.
+- Requests aren't limited. A customer who asks for matches 100 times at once slows everyone's, and
+  each `idempotency-key` that they send takes about 500 bytes for a day.
 - Issuing or ending a token takes effect each time, even under an `idempotency-key` that was used before.
 - While a member of staff has no token, even a request that they sent earlier can't issue or end
   one. It gets 401. Any other request that's on its way when its token is ended or replaced may
