@@ -14,6 +14,11 @@ None.
 8. Every account that can sign in is shown as able to, with its true role, on a list that only staff
    can read.
 9. Once a token has been ended or replaced, no request that's sent with it afterwards is accepted.
+10. No sail is promised or sold twice, even when requests arrive together at different copies of the
+    server.
+11. An order is the true offer for its boat and sail when it was placed, at the total that its
+    customer sent. Only its status ever changes, and it's never removed.
+12. Only its customer and staff can see or change an order.
 
 ## Other rules
 - Lengths are whole millimetres, from 1 mm to 100 m. Edges that lie flat, such as 3, 5 and 8 m, aren't
@@ -43,16 +48,24 @@ None.
 - Money is in cents of the loft's one currency, and no price or rate is over 100,000,000. Work that's
   charged by length is rounded to the nearest cent on each line, and half a cent goes up.
 - A new database starts with sample rates, which staff should replace.
-- A quote is worked out afresh from today's stock and rates. It isn't saved and reserves nothing.
-  Staff delete a sail when it's sold.
+- A quote is worked out afresh from today's stock and rates. It isn't saved and reserves nothing
+  until it's ordered. Staff delete a sail that's sold without an order.
+- An order's `total_cents` may be any whole number, so a negative one gets `quote_changed`. Only the
+  total is compared: if the sail or the boat has changed and the total hasn't, the order has today's
+  offer.
+- Staff may order for their own boats. The limit of five `placed` orders counts just their own, and
+  they cancel those as they would anyone's.
+- An order or a step that's repeated under its `idempotency-key` gets the first reply, with the status
+  that it had then, even if the boat or the sail has since gone.
 - Matches that cost the same are in the order that their sails were recorded.
-- A customer may have 100 boats. No route shows them to staff.
-- The number of boats is no secret. All are numbered in one series, so a new one's id tells its owner
-  how many were entered before it.
+- A customer may have 100 boats. Staff see nothing of one but the name and the offer in its orders.
+- The number of boats is no secret, and nor is that of orders. Each kind is numbered in one series, so
+  a new one's id tells its owner about how many came before it.
 - Staff add each account, and are trusted to issue its tokens, though they could sign in with one and
   see that customer's boats.
 - Requests aren't limited. A customer who asks for matches 100 times at once slows everyone's, and
-  each `idempotency-key` that they send takes about 500 bytes for a day.
+  each `idempotency-key` that they send takes about 500 bytes for a day, or more with an order's
+  reply. They may order and cancel any number of times, and each order keeps its own copy of the sail.
 - Issuing or ending a token takes effect each time, even under an `idempotency-key` that was used before.
 - While a member of staff has no token, even a request that they sent earlier can't issue or end
   one. It gets 401. Any other request that's on its way when its token is ended or replaced may
