@@ -1,6 +1,5 @@
 // These tests run the real server beside an empty database, on a simulated network and clock.
 import json
-import keys { FakeKeys }
 import sql
 import tasks
 import server/access_test { Customer }
@@ -9,57 +8,14 @@ import server/request_search
 import server/scenarios { TestClient, anonymous, as_user, kill, start, wait }
 import server/test_db
 import server/two_worlds
+import ./scenes {
+  account, add_account, add_customer, add_staff, admin, boat, edges, is_saved, sail, uncuttable,
+  with_server, with_token,
+}
 
 with scenarios
 
-const admin_token: Str = "the admin's token for tests"
-
-// The test database accepts any client, so its password is empty.
-with Keys, KeyChecks =
-  FakeKeys.with_keys([("DATABASE_URL", "".bytes), ("ADMIN_TOKEN", admin_token.bytes)])
-
-fn with_server(scene: fn()) { test_db.run(main, database.Migrations.steps, scene) }
-
-fn with_token(name: Str, token: Str) -> TestClient {
-  as_user(name).with_header("authorization", "Bearer {token}")
-}
-
-fn admin() -> TestClient { with_token("admin", admin_token) }
-
-fn account(name: Str, role: Str) -> Text {
-  json.object().text("name", name).text("role", role).finish()
-}
-
-fn add_account(name: Str, role: Str, added_by: TestClient = admin()) -> TestClient {
-  id = added_by.post("/accounts", account(name, role)).int_at("id")
-  with_token(name, added_by.post("/accounts/{id}/token", "").text_at("token"))
-}
-
-fn add_customer(name: Str) -> TestClient { add_account(name, "customer") }
-
-fn add_staff(name: Str) -> TestClient { add_account(name, "staff") }
-
-fn edges(luff: Int, leech: Int, foot: Int) -> Text {
-  json.object().int("luff_mm", luff).int("leech_mm", leech).int("foot_mm", foot).finish()
-}
-
-fn sail(lengths: Str = edges(8000, 8544, 3000), price: Int = 40_000, areas: Str = "") -> Text {
-  """
-    \{"name": "Dacron main", "price_cents": {price}, "cloth_gsm": 280, "edges": {lengths},
-      "fittings": \{"head": "headboard", "tack": "ring", "clew": "ring",
-        "luff": "slides", "foot": "plain"},
-      "reinforced_areas": [{areas}]}
-    """
-}
-
-fn uncuttable(outline: [(Int, Int)]) -> Text {
-  points = outline.map(((x, y)) => json.object().int("x_mm", x).int("y_mm", y).finish())
-  "\{\"name\":\"patch\",\"uncuttable\":true,\"outline\":[{points.join(",")}]}"
-}
-
-fn boat(space: Str = edges(8000, 8544, 3000), more: Str = "", name: Str = "Petrel") -> Text {
-  "\{\"name\": \"{name}\", \"space\": {space}{more}}"
-}
+with Keys, KeyChecks = scenes.server_keys()
 
 test "only staff hand out tokens, and a new token ends the last one" {
   with_server(() => {
@@ -495,11 +451,6 @@ test "the database refuses a sail or a space that lies flat, whichever edge is t
       }
     }
   })
-}
-
-fn is_saved(update: Sql) -> Bool {
-  db.transaction(tx => tx.execute(db.unchecked(update))) catch _ { return false }
-  true
 }
 
 test "the stock, the boats and the rates outlast a restart" {
