@@ -45,10 +45,14 @@ pub fn sign_in(request: http.SignInRequest, admin_token: keys.Key) -> auth.SignI
   })
 }
 
+pub fn account_id(caller_id: Str) -> Int {
+  caller_id.to_int() else panic("sign_in only gives ids that are numbers")
+}
+
 // A caller is signed in before their transaction begins, so their token may have been ended since.
 // If it hasn't, the lock makes anyone who ends it wait for this transaction.
 pub fn refuse_if_locked_out(staff: Staff<Text>, edit tx: Tx) {
-  id = staff.id.to_int() else panic("sign_in only gives ids that are numbers")
+  id = account_id(staff.id)
   if id == admin_id { return }
 
   locked = tx.one<Int>("""
@@ -93,6 +97,18 @@ pub Boats is row_ids.Table {
   fn column() -> row_ids.Column { Boats.whole().ids_in("id") }
 }
 
+pub type Orders {}
+
+// It's `Shared` because everyone may learn that a sail is held.
+Orders is tables.Shared { name = "sail_order" }
+
+pub Orders is row_ids.Table {
+  Key = Int
+  fn column() -> row_ids.Column { Orders.whole().ids_in("id") }
+}
+
+pub fn own_account(user: SignedIn<Text>) -> sql.Rows<Accounts> { Accounts.readable(user.owner()) }
+
 pub fn accounts_for_staff(staff: Staff<Text>) -> sql.Writable<Accounts, sql.Everyone> {
   Accounts.whole().for_staff(staff)
 }
@@ -108,3 +124,14 @@ pub fn price_list_for_staff(_: Staff<Text>) -> sql.Writable<PriceList, sql.Every
 }
 
 pub fn own_boats(user: SignedIn<Text>) -> sql.Writable<Boats> { Boats.writable(user.owner()) }
+
+pub fn own_orders(user: SignedIn<Text>) -> sql.Writable<Orders, sql.Everyone> {
+  Orders.rows().restrict_to("customer_id = {account_id(user.id)}")
+}
+
+pub data Hold is Row { sail_id: Int }
+
+// The sails that orders hold, with nothing about whose orders those are.
+pub fn holds() -> sql.Rows<Hold> {
+  "select sail_id from {Orders.rows()} where status in ('placed', 'in_work', 'ready')"
+}

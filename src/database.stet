@@ -86,5 +86,24 @@ pub Migrations is db.Schema {
           values (true, 6000, 1500, 3500, 2500, 9000, 600, 1800, 1400, 1200, 2200)
         """,
     ),
+    // An older build would offer sails that are held, so it mustn't start.
+    db.step(
+      "create_sail_order",
+      """
+        create table sail_order (
+          id bigserial primary key,
+          status text not null
+            check (status in ('placed', 'in_work', 'ready', 'collected', 'cancelled')),
+          customer_id bigint not null references account,
+          customer_name text not null,
+          boat_name text not null,
+          sail_id bigint not null,  -- This isn't a foreign key, since an order outlives its sail.
+          sail jsonb not null,
+          offer jsonb not null);
+        create unique index sail_is_promised_once on sail_order (sail_id) where status <> 'cancelled';
+        create index sail_order_by_customer on sail_order (customer_id, id);
+        create index sail_order_by_status on sail_order (status, id)
+        """,
+    ).block_rollback(),
   ]
 }

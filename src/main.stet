@@ -35,6 +35,7 @@ import ./accounts
 import ./boats
 import ./database
 import ./matches
+import ./orders
 import ./rates
 import ./sails
 
@@ -43,24 +44,28 @@ claim before http.serve(_, _, served, _, _, _) {
   served.staff_role == Int(Role.staff) and Int(Role.customer) < Int(Role.staff)
 }
 
-// The stock and the rates are only reached through these. Those that can write take a `Staff`.
+// The stock, the rates and the orders are only reached through these. Those that can write take a
+// `Staff`, apart from `own_orders`.
 claim never uses tables.Shared.rows except [
   access.sails,
   access.sails_for_staff,
   access.price_list,
   access.price_list_for_staff,
+  access.own_orders,
+  access.holds,
 ]
 
 // Being staff opens no owned table but the accounts, so boats are only reached as their owner.
 claim never uses owned.Whole.for_staff except [access.accounts_for_staff]
 
 fn add_routes(edit router: http.Router<Text>) {
-  // Only the health check is public, and only a boat's routes let a customer change anything.
+  // Only the health check is public, and a customer can only change boats and place orders.
   claim before http.Router.adds(_, route, _) {
     route.entry is :staff
       or route.entry is :credential and not route.writes
       or route.entry is :credential
         and ["POST /boats", "PUT /boats/:id", "DELETE /boats/:id"].has(route.text)
+      or route.entry is :credential and route.text == "POST /orders"
       or route.text == "GET /healthz" and not route.writes
   }
 
@@ -74,6 +79,7 @@ fn add_routes(edit router: http.Router<Text>) {
   boats.add_routes(edit router)
   rates.add_routes(edit router)
   matches.add_routes(edit router)
+  orders.add_routes(edit router)
   router.health("/healthz", () => true)
 }
 

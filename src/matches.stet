@@ -24,9 +24,10 @@ pub fn add_routes(edit router: http.Router<Text>) {
   router.read("GET /boats/:id/matches/:sail_id", try_one_sail)
 }
 
-data Match is Json { sail_id: Id<Sails>, name: Name, cloth_gsm: Int, offer: format.Flat<Offer> }
+// An order saves one of these.
+pub data Match is Json { sail_id: Id<Sails>, name: Name, cloth_gsm: Int, offer: format.Flat<Offer> }
 
-fn Match.new(stocked: Stocked, boat: Boat, prices: Rates) -> Match {
+pub fn Match.new(stocked: Stocked, boat: Boat, prices: Rates) -> Match {
   offer = format.Flat(Offer(stocked.sail, boat, prices))
   Match { sail_id: stocked.id, name: stocked.sail.name, cloth_gsm: stocked.sail.cloth_gsm, offer }
 }
@@ -45,9 +46,10 @@ fn list_matches(
   window: Window,
 ) -> Matches {
   (boat, prices) = (boats.find(user, id).boat, rates.current_rates(user))
+  stock = sails.with_availability(access.sails(user))
   var found = List<Match>(), after: Text? = none
   loop {
-    batch = db.page<Stocked>(access.sails(user), "id", db.PageRequest { after, limit: batch_size })
+    batch = db.page<Stocked>(stock, "id", db.PageRequest { after, limit: batch_size })
     found.append(request.compute(() => matches_among(batch.items, boat, prices)))
     after = batch.next else break
   }
@@ -72,7 +74,7 @@ fn matches_among(stock: [Stocked], boat: Boat, prices: Rates) -> List<Match> {
   stock.filter_map(stocked => Match(stocked, boat, prices) catch Mismatch(_) { none })
 }
 
-spec fn is_match_of(found: Match, stocked: Stocked, boat: Boat, prices: Rates) -> Bool {
+pub spec fn is_match_of(found: Match, stocked: Stocked, boat: Boat, prices: Rates) -> Bool {
   found.sail_id == stocked.id
     and Offer(stocked.sail, boat, prices) returns made
     and found.offer.value == made

@@ -21,9 +21,20 @@ pub fn add_routes(edit router: http.Router<Text>) {
   router.change("DELETE /sails/:id", remove_sail)
 }
 
-pub data Stocked is Row { id: Id<Sails>, sail: Sail }
+data SailRow is Row { id: Id<Sails>, sail: Sail }
 
-data SailView is Json {
+// A sail is available unless an order holds it.
+pub data Stocked is Row { id: Id<Sails>, sail: Sail, available: Bool }
+
+pub fn with_availability(sails: sql.Rows<Sails>) -> sql.Rows<Stocked> {
+  """
+    select sail.*, not exists (select 1 from {access.holds()} hold where hold.sail_id = sail.id) as available
+    from {sails}
+    """
+}
+
+// An order saves one of these.
+pub data SailView is Json {
   id: Id<Sails>,
   sail: format.Flat<Sail>,
   shape: Shape,
@@ -33,23 +44,29 @@ data SailView is Json {
 // The sail's text is all from the row that `id` names.
 SailView is row_ids.Searchable { skip sail }
 
-fn Stocked.view(self) -> SailView {
+pub fn Stocked.sail_view(self) -> SailView {
   shape = @sail.edges.shape()
   SailView { id: @id, sail: format.Flat(@sail), shape, area_m2: shape.area_m2() }
 }
 
-fn list_sails(user: SignedIn<Text>, paging: owned.Wanted<100>) -> Page<SailView> {
-  page = db.page<Stocked>(access.sails(user), "id", paging.page())
+data StockView is Json { sail: format.Flat<SailView>, available: Bool }
+
+fn Stocked.view(self) -> StockView {
+  StockView { sail: format.Flat(@sail_view()), available: @available }
+}
+
+fn list_sails(user: SignedIn<Text>, paging: owned.Wanted<100>) -> Page<StockView> {
+  page = db.page<Stocked>(with_availability(access.sails(user)), "id", paging.page())
   Page { items: page.items.map(stocked => stocked.view()), next: page.next }
 }
 
 pub fn find(user: SignedIn<Text>, id: Id<Sails>) -> Stocked {
-  error.found(db.find<Stocked>(access.sails(user), id))
+  error.found(db.find<Stocked>(with_availability(access.sails(user)), id))
 }
 
-fn show_sail(user: SignedIn<Text>, id: Id<Sails>) -> SailView { find(user, id).view() }
+fn show_sail(user: SignedIn<Text>, id: Id<Sails>) -> StockView { find(user, id).view() }
 
-fn add_sail(staff: Staff<Text>, edit tx: Tx, sent: NewSail) -> Created<SailView> {
+fn add_sail(staff: Staff<Text>, edit tx: Tx, sent: NewSail) -> Created<StockView> {
   new = sent.sail.value
   (edges, fittings) = (new.edges, new.fittings)
   added = tx.execute_one<Stocked>("""
@@ -60,15 +77,16 @@ fn add_sail(staff: Staff<Text>, edit tx: Tx, sent: NewSail) -> Created<SailView>
       {edges.luff_mm}, {edges.leech_mm}, {edges.foot_mm},
       {fittings.head}, {fittings.tack}, {fittings.clew}, {fittings.luff}, {fittings.foot},
       {new.reinforced_areas})
-    returning *
+    returning *, true as available
     """)
   Created(row.required(added).view())
 }
 
-fn correct_sail(staff: Staff<Text>, edit tx: Tx, id: Id<Sails>, sent: NewSail) -> SailView {
+fn correct_sail(staff: Staff<Text>, edit tx: Tx, id: Id<Sails>, sent: NewSail) -> StockView {
   stock = access.sails_for_staff(staff)
-  corrected = Stocked { id, sail: sent.sail.value }
-  tx.save(stock, error.found(tx.find<Stocked>(stock, id)), corrected)
+  stocked = error.found(tx.find<Stocked>(with_availability(stock.read_only()), id))
+  corrected = Stocked { ..stocked, sail: sent.sail.value }
+  tx.save(stock, SailRow { id, sail: stocked.sail }, SailRow { id, sail: corrected.sail })
   corrected.view()
 }
 

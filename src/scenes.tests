@@ -58,6 +58,10 @@ pub fn boat(space: Str = edges(8000, 8544, 3000), more: Str = "", name: Str = "P
   "\{\"name\": \"{name}\", \"space\": {space}{more}}"
 }
 
+pub fn new_order(boat_id: Int, sail_id: Int, total: Int) -> Text {
+  json.object().int("boat_id", boat_id).int("sail_id", sail_id).int("total_cents", total).finish()
+}
+
 pub fn is_saved(update: Sql) -> Bool {
   db.transaction(tx => tx.execute(db.unchecked(update))) catch _ { return false }
   true

@@ -1,0 +1,173 @@
+// These tests run the real server, as main.tests does.
+import keys
+import tasks
+import server/db { Schema }
+import server/scenarios { Reply, TestClient, anonymous }
+import server/test_db
+import ./database
+import ./main
+import ./scenes { add_customer, admin, boat, edges, is_saved, sail, with_server }
+
+with scenarios
+
+with Keys, keys.KeyChecks = scenes.server_keys()
+
+fn boat_with_slides(name: Str) -> Text {
+  boat(more: `, "fittings": {"luff": "slides"}`, name: name)
+}
+
+// For either boat, sail 1 is a recut at 71,316, 2 is direct at 50,000, 3 needs new fittings at
+// 41,200, and 4 is too small. Returns Buyer, who has boat 1, and Rival, who has boat 2.
+fn open_loft() -> (TestClient, TestClient) {
+  (buyer, rival) = (add_customer("Buyer"), add_customer("Rival"))
+  _ = buyer.post("/boats", boat_with_slides("Petrel"))
+  _ = rival.post("/boats", boat_with_slides("Tern"))
+  _ = admin().post("/sails", sail(edges(9000, 9657, 3500)))
+  _ = admin().post("/sails", sail(price: 50_000))
+  _ = admin().post("/sails", sail(price: 30_000).replace("slides", "bolt_rope"))
+  _ = admin().post("/sails", sail(edges(4000, 4272, 1500), price: 10_000))
+  (buyer, rival)
+}
+
+fn add_sails_like_2(count: Int) {
+  for _ in 0..count { _ = admin().post("/sails", sail(price: 50_000)) }
+}
+
+fn place(customer: TestClient, boat_id: Int, sail_id: Int, total: Int) -> Reply {
+  customer.post("/orders", scenes.new_order(boat_id, sail_id, total))
+}
+
+// The order's status, or the code of a 409, or else the HTTP status.
+fn outcome(reply: Reply) -> Text {
+  match reply.status() {
+    200 | 201 => reply.text_at("status")
+    409 => reply.text_at("code")
+    else => "{reply.status()}"
+  }
+}
+
+fn ints_in(listed: Reply, field: Str) -> List<Int> {
+  List.filled_by(listed.int_at("items.size"), at => listed.int_at("items.{at}.{field}"))
+}
+
+fn matching_sails(customer: TestClient, boat_id: Int) -> List<Int> {
+  listed = customer.get("/boats/{boat_id}/matches")
+  expect listed.int_at("total") == listed.int_at("items.size")
+  ints_in(listed, "sail_id")
+}
+
+// Each sail's id, and whether it's available.
+fn stock(reader: TestClient) -> List<(Int, Bool)> {
+  listed = reader.get("/sails")
+  List.filled_by(listed.int_at("items.size"), at => {
+    (listed.int_at("items.{at}.id"), listed.json_at("items.{at}.available") == "true")
+  })
+}
+
+test "an order is refused unless it's for one's own boat and a sail that matches, at its quote" {
+  with_server(() => {
+    (buyer, rival) = open_loft()
+    for total in [71_315, 71_317, 0, -71_316, Int.max_value()] {
+      expect outcome(place(buyer, 1, 1, total)) == "quote_changed"
+    }
+
+    for total in [10_000, 1] { expect outcome(place(buyer, 1, 4, total)) == "no_match" }
+
+    expect place(buyer, 1, 99, 71_316).status() == 404
+    expect place(buyer, 2, 1, 71_316).status() == 404
+    expect place(admin(), 1, 1, 71_316).status() == 404
+    expect place(anonymous(), 1, 1, 71_316).status() == 401
+    expect buyer.post("/orders", `{"boat_id": 1, "sail_id": 1}`).status() == 400
+
+    expect test_db.rows("select id from sail_order").is_empty()
+    expect matching_sails(buyer, 1) == [3, 2, 1] and matching_sails(rival, 2) == [3, 2, 1]
+  })
+}
+
+test "an order has the sail and the offer that its customer was shown, and holds the sail" {
+  with_server(() => {
+    (buyer, rival) = open_loft()
+    offer = buyer.get("/boats/1/matches").json_at("items.2")
+    shown = buyer.get("/sails/1").body.replace(`,"available":true`, "")
+
+    keyed = buyer.with_header("idempotency-key", "k")
+    placed = place(keyed, 1, 1, 71_316)
+    expect placed.status() == 201
+    expect placed.body
+      == `{"id":1,"status":"placed","customer_id":2,"customer_name":"Buyer",`
+        + "\"boat_name\":\"Petrel\",\"sail\":{shown},\"offer\":{offer}}"
+    expect placed.int_at("sail.edges.luff_mm") == 9000
+    for at, cents in [18_816, 9000, 3500] {
+      expect placed.int_at("offer.quote.alterations.{at}.cost_cents") == cents
+    }
+
+    expect place(keyed, 1, 1, 71_316).body == placed.body
+    expect outcome(place(buyer, 1, 1, 71_316)) == "sail_taken"
+    expect outcome(place(rival, 2, 1, 1)) == "sail_taken"
+    expect place(rival, 1, 1, 71_316).status() == 404
+    expect stock(rival) == [(1, false), (2, true), (3, true), (4, true)]
+    expect rival.get("/sails/1").body.replace(`,"available":false`, "") == shown
+  })
+}
+
+test "a quote that's over the highest price of a sail can be ordered" {
+  with_server(() => {
+    (buyer, _) = open_loft()
+    _ = admin().put("/sails/1", sail(edges(9000, 9657, 3500), price: 100_000_000))
+    expect outcome(place(buyer, 1, 1, 100_031_316)) == "placed"
+  })
+}
+
+test "when ten customers order one sail at once, one of them gets it" {
+  with_server(() => {
+    add_sails_like_2(1)
+    customers = List.filled_by(10, at => add_customer("customer {at}"))
+    for customer in customers { _ = customer.post("/boats", boat_with_slides("Petrel")) }
+
+    outcomes = tasks.map_index(10, at => outcome(place(customers[at], at + 1, 1, 50_000)))
+    expect outcomes.filter(got => got != "sail_taken") == ["placed"]
+    expect test_db.rows("select id from sail_order").size == 1
+  })
+}
+
+test "when a customer orders two sails at once, only one gets the last of their five places" {
+  with_server(() => {
+    (buyer, rival) = open_loft()
+    add_sails_like_2(6)
+    for sail_id in 5..=8 { expect outcome(place(buyer, 1, sail_id, 50_000)) == "placed" }
+
+    outcomes = tasks.map_index(2, at => outcome(place(buyer, 1, 9 + at, 50_000)))
+    expect outcomes.sorted() == ["placed", "too_many_orders"]
+
+    // Staff see those five, but they don't count against them.
+    _ = admin().post("/boats", boat())
+    expect outcome(place(admin(), 3, 2, 50_000)) == "placed"
+    expect outcome(place(rival, 2, 3, 41_200)) == "placed"
+  })
+}
+
+test "a retry gets the order, and not `sail_taken`, even if a reply is lost" {
+  with_server(() => {
+    buyer = open_loft().0.with_header("idempotency-key", "k")
+    _ = simulate(only: [:lost_reply], () => place(buyer, 1, 2, 50_000))
+    expect outcome(place(buyer, 1, 2, 50_000)) == "placed"
+    expect test_db.rows("select id from sail_order").size == 1
+  })
+}
+
+const sail_of_earlier_build: Sql = """
+  insert into sail (name, price_cents, cloth_gsm, luff_mm, leech_mm, foot_mm,
+    head, tack, clew, luff, foot, reinforced_areas)
+  values ('Old main', 50000, 280, 8000, 8544, 3000, 'headboard', 'ring', 'ring', 'slides', 'plain',
+    '[\{"name": "past the head", "uncuttable": true, "outline":
+      [\{"x_mm": 0, "y_mm": 7500}, \{"x_mm": 100, "y_mm": 7500}, \{"x_mm": -25, "y_mm": 8130}]}]')
+  """
+
+test "a sail from before there were orders is available, even one that staff couldn't record now" {
+  test_db.run(main.main, database.Migrations.steps[..6], inserts: [sail_of_earlier_build], () => {
+    expect stock(admin()) == [(1, true)]
+
+    _ = admin().post("/boats", boat())
+    expect place(admin(), 1, 1, 50_000).int_at("sail.reinforced_areas.0.outline.2.y_mm") == 8130
+  })
+}
