@@ -1,5 +1,6 @@
 // The tables.
 import server/db
+import server/db_rules
 import server/idempotency_sql
 
 pub type Migrations {}
@@ -105,5 +106,21 @@ pub Migrations is db.Schema {
         create index sail_order_by_status on sail_order (status, id)
         """,
     ).block_rollback(),
+    db_rules.on_update(
+      "held_sail_is_not_corrected",
+      "sail",
+      """
+        not exists (
+          select 1 from sail_order where sail_id = old.id and status in ('placed', 'in_work', 'ready'))
+        """,
+    ),
+    db_rules.on_delete(
+      "held_sail_is_not_removed",
+      "sail",
+      """
+        not exists (
+          select 1 from sail_order where sail_id = old.id and status in ('placed', 'in_work', 'ready'))
+        """,
+    ),
   ]
 }

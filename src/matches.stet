@@ -28,6 +28,10 @@ pub fn add_routes(edit router: http.Router<Text>) {
 pub data Match is Json { sail_id: Id<Sails>, name: Name, cloth_gsm: Int, offer: format.Flat<Offer> }
 
 pub fn Match.new(stocked: Stocked, boat: Boat, prices: Rates) -> Match {
+  claim (fails Mismatch.taken) == not stocked.available
+
+  if not stocked.available { fail Mismatch.taken }
+
   offer = format.Flat(Offer(stocked.sail, boat, prices))
   Match { sail_id: stocked.id, name: stocked.sail.name, cloth_gsm: stocked.sail.cloth_gsm, offer }
 }
@@ -60,13 +64,13 @@ fn list_matches(
 }
 
 fn matches_among(stock: [Stocked], boat: Boat, prices: Rates) -> List<Match> {
-  // Each match has its own sail's offer, and no sail that has an offer is left out.
+  // Each match is an available sail's own offer, and no available sail that has one is left out.
   claim every found in result {
     any stocked in stock { is_match_of(found, stocked, boat, prices) }
   }
 
   claim every stocked in stock {
-    if Offer(stocked.sail, boat, prices) returns _ {
+    if stocked.available and Offer(stocked.sail, boat, prices) returns _ {
       any found in result { found.sail_id == stocked.id }
     }
   }
@@ -75,7 +79,10 @@ fn matches_among(stock: [Stocked], boat: Boat, prices: Rates) -> List<Match> {
 }
 
 pub spec fn is_match_of(found: Match, stocked: Stocked, boat: Boat, prices: Rates) -> Bool {
-  found.sail_id == stocked.id
+  stocked.available
+    and found.sail_id == stocked.id
+    and found.name == stocked.sail.name
+    and found.cloth_gsm == stocked.sail.cloth_gsm
     and Offer(stocked.sail, boat, prices) returns made
     and found.offer.value == made
 }

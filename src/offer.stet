@@ -20,7 +20,8 @@ pub data Offer is Json {
   quote: Quote,
 }
 
-pub type Mismatch = cloth_too_light | cloth_too_heavy | too_small | no_cut_fits
+// `taken` is for a sail that an order holds, which `Offer.new` doesn't know about.
+pub type Mismatch = taken | cloth_too_light | cloth_too_heavy | too_small | no_cut_fits
 pub Mismatch is Json
 
 pub fn Offer.new(sail: Sail, boat: Boat, rates: Rates) -> Offer {
@@ -44,6 +45,7 @@ pub fn Offer.new(sail: Sail, boat: Boat, rates: Rates) -> Offer {
   // The reason for no match is true. For `no_cut_fits` that's as far as the search can tell.
   spec is_cloth_right = boat.min_cloth_gsm <= sail.cloth_gsm <= boat.max_cloth_gsm
   spec is_large_enough = shape.fills(sail.edges.shape(), boat.space.shape(), boat.min_fill_percent)
+  claim never (fails Mismatch.taken)
   claim (fails Mismatch.cloth_too_light) == (sail.cloth_gsm < boat.min_cloth_gsm)
   claim (fails Mismatch.cloth_too_heavy) == (sail.cloth_gsm > boat.max_cloth_gsm)
   claim (fails Mismatch.too_small) == (is_cloth_right and not is_large_enough)

@@ -66,9 +66,10 @@ pub fn Terms.new(
   claim (fails Refusal.quote_changed) == (stocked.available and has_offer and not is_at_quote)
   claim succeeds == (stocked.available and is_at_quote and already_placed < 5)
 
-  if not stocked.available { fail Refusal.sail_taken }
+  found = Match(stocked, boat, rates) catch Mismatch(reason) {
+    fail if reason is :taken { Refusal.sail_taken } else { Refusal.no_match }
+  }
 
-  found = Match(stocked, boat, rates) catch Mismatch(_) { fail Refusal.no_match }
   if found.offer.value.quote.total_cents != total_cents { fail Refusal.quote_changed }
   if already_placed >= max_placed_per_customer { fail Refusal.too_many_orders }
 

@@ -110,6 +110,69 @@ test "an order has the sail and the offer that its customer was shown, and holds
   })
 }
 
+test "a held sail is in nobody's matches, and can't be corrected or removed" {
+  with_server(() => {
+    (buyer, rival) = open_loft()
+    _ = place(buyer, 1, 1, 71_316)
+    expect matching_sails(buyer, 1) == [3, 2] and matching_sails(rival, 2) == [3, 2]
+
+    // Its cloth is too light for boat 3 as well.
+    _ = rival.post("/boats", boat(more: `, "min_cloth_gsm": 300`))
+    for (customer, boat_id) in [(buyer, 1), (rival, 2), (rival, 3)] {
+      expect customer.get("/boats/{boat_id}/matches/1").body == `{"matches":false,"reason":"taken"}`
+      expect outcome(place(customer, boat_id, 1, 71_316)) == "sail_taken"
+    }
+
+    before = admin().get("/sails").body
+    expect outcome(admin().put("/sails/1", sail())) == "sail_taken"
+    expect outcome(admin().put("/sails/1", sail(edges(9000, 9657, 3500)))) == "sail_taken"
+    expect outcome(admin().delete("/sails/1")) == "sail_taken"
+    expect admin().get("/sails").body == before
+  })
+}
+
+test "when a sail is ordered just as staff correct or remove it, only one of them succeeds" {
+  set_time_limit(5m)
+  method = each("PUT", "DELETE")
+  with_server(() => {
+    (buyer, _) = open_loft()
+    (placed, changed) = simulate(
+      only: [],
+      () => tasks.all(
+        () => place(buyer, 1, 2, 50_000),
+        () => admin().call(method, "/sails/2", sail(price: 60_000)),
+      ),
+    )
+    if placed.status() == 201 {
+      expect outcome(changed) == "sail_taken"
+      expect buyer.get("/sails/2").int_at("price_cents") == 50_000
+    } else if method == "PUT" {
+      expect outcome(placed) == "quote_changed" and changed.status() == 200
+    } else {
+      expect placed.status() == 404 and changed.status() == 204
+    }
+  })
+}
+
+const second_order_of_each_sail: Sql = """
+  insert into sail_order (status, customer_id, customer_name, boat_name, sail_id, sail, offer)
+  select 'placed', 3, 'Rival', 'Tern', sail_id, sail, offer from sail_order
+  """
+
+test "the database itself refuses to promise, correct or remove a held sail" {
+  with_server(() => {
+    _ = place(open_loft().0, 1, 1, 71_316)
+    with db.Pool = db.new_pool(), db.Db = test_db.of_scene() {
+      expect not is_saved(second_order_of_each_sail)
+
+      for id in [1, 2] {
+        expect is_saved("update sail set price_cents = 1 where id = {id}") == (id == 2)
+        expect is_saved("delete from sail where id = {id}") == (id == 2)
+      }
+    }
+  })
+}
+
 test "a quote that's over the highest price of a sail can be ordered" {
   with_server(() => {
     (buyer, _) = open_loft()

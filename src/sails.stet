@@ -82,15 +82,21 @@ fn add_sail(staff: Staff<Text>, edit tx: Tx, sent: NewSail) -> Created<StockView
   Created(row.required(added).view())
 }
 
+fn find_unheld(staff: Staff<Text>, edit tx: Tx, id: Id<Sails>) -> SailRow {
+  stock = with_availability(access.sails_for_staff(staff).read_only())
+  stocked = error.found(tx.find<Stocked>(stock, id))
+  if not stocked.available { fail error.conflict(code: "sail_taken") }
+  SailRow { id, sail: stocked.sail }
+}
+
 fn correct_sail(staff: Staff<Text>, edit tx: Tx, id: Id<Sails>, sent: NewSail) -> StockView {
-  stock = access.sails_for_staff(staff)
-  stocked = error.found(tx.find<Stocked>(with_availability(stock.read_only()), id))
-  corrected = Stocked { ..stocked, sail: sent.sail.value }
-  tx.save(stock, SailRow { id, sail: stocked.sail }, SailRow { id, sail: corrected.sail })
-  corrected.view()
+  (before, new) = (find_unheld(staff, edit tx, id), sent.sail.value)
+  tx.save(access.sails_for_staff(staff), before, SailRow { id, sail: new })
+  Stocked { id, sail: new, available: true }.view()
 }
 
 // For a sail that's been sold, or that its owner has taken back.
 fn remove_sail(staff: Staff<Text>, edit tx: Tx, id: Id<Sails>) {
-  tx.must_change("delete from {access.sails_for_staff(staff)} where id = {id}")
+  removed = find_unheld(staff, edit tx, id)
+  tx.delete(access.sails_for_staff(staff), removed)
 }
