@@ -129,6 +129,12 @@ pub fn own_orders(user: SignedIn<Text>) -> sql.Writable<Orders, sql.Everyone> {
   Orders.rows().restrict_to("customer_id = {account_id(user.id)}")
 }
 
+pub fn orders_for_staff(_: Staff<Text>) -> sql.Writable<Orders, sql.Everyone> { Orders.rows() }
+
+pub fn orders(user: MaybeStaff<Text>) -> sql.Writable<Orders, sql.Everyone> {
+  if user.staff is some(staff) { orders_for_staff(staff) } else { own_orders(user.caller) }
+}
+
 pub data Hold is Row { sail_id: Int }
 
 // The sails that orders hold, with nothing about whose orders those are.

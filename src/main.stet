@@ -52,6 +52,7 @@ claim never uses tables.Shared.rows except [
   access.price_list,
   access.price_list_for_staff,
   access.own_orders,
+  access.orders_for_staff,
   access.holds,
 ]
 

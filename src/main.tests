@@ -5,12 +5,12 @@ import tasks
 import server/access_test { Customer }
 import server/db { Schema }
 import server/request_search
-import server/scenarios { TestClient, anonymous, as_user, kill, start, wait }
+import server/scenarios { Reply, TestClient, anonymous, as_user, kill, start, wait }
 import server/test_db
 import server/two_worlds
 import ./scenes {
-  account, add_account, add_customer, add_staff, admin, boat, edges, is_saved, sail, uncuttable,
-  with_server, with_token,
+  account, add_account, add_customer, add_staff, admin, boat, edges, is_saved, new_order, sail,
+  uncuttable, with_server, with_token,
 }
 
 with scenarios
@@ -756,10 +756,19 @@ fn with_stock(scene: fn()) {
   })
 }
 
+// Staff record a sail, and the customer orders it for their first boat.
+fn order_new_sail(customer: TestClient) -> Reply {
+  sail_id = admin().post("/sails", sail()).int_at("id")
+  customer.post("/orders", new_order(customer.get("/boats").int_at("items.0.id"), sail_id, 40_000))
+}
+
 fn set_up_customer(name: Str) -> Customer {
   customer = add_customer(name)
   for _ in 0..2 { _ = customer.post("/boats", boat(name: name)) }
+  _ = admin().post("/sails", sail())  // No order holds this one, so it can be corrected or removed.
+  for _ in 0..2 { _ = order_new_sail(customer) }
   _ = customer.get("/sails")
+  _ = customer.get("/orders?after={customer.get("/orders?limit=1").text_at("next")}")
   _ = customer.get("/boats?after={customer.get("/boats?limit=1").text_at("next")}")
   Customer {
     people: [customer],
@@ -783,6 +792,7 @@ test "each route keeps customers apart" {
       :shared("/sails/*"),
       :shared("/rates"),
       :shared_input("GET /boats/:id/matches/:sail_id", "sail_id"),  // The stock is everyone's.
+      :shared_input("POST /orders", "sail_id"),
     ],
     read_rows: test_db.rows,
   )
@@ -816,6 +826,21 @@ test "nor can they tell that she has one, unless they add their own" {
     },
     except: ["POST /boats"],
   )
+}
+
+test "nothing tells a customer who else holds a sail" {
+  set_time_limit(5m)
+  two_worlds.run(with_stock, worlds => {
+    (ann, bo, cy) = (add_customer("ann"), add_customer("bo"), add_customer("cy"))
+    for customer in [ann, bo, cy] { _ = customer.post("/boats", boat(name: customer.name)) }
+    _ = worlds.secretly_either(
+      owner: ann,
+      outsiders: [cy, anonymous()],
+      () => ann.post("/orders", new_order(1, 1, 40_000)),
+      () => bo.post("/orders", new_order(2, 1, 40_000)),
+    )
+    for sail_id in [1, 2] { _ = cy.post("/orders", new_order(3, sail_id, 40_000)) }
+  })
 }
 
 fn set_up_with_staff(name: Str) -> Customer {

@@ -3,8 +3,9 @@ import error
 import format
 import json { Json }
 import sql { Row }
-import server/db { Tx }
-import server/http { Created, SignedIn }
+import server/db { Page, Tx }
+import server/http { Created, MaybeStaff, SignedIn }
+import server/owned
 import server/row
 import server/row_ids { Id }
 import server/verbs { Verbs }
@@ -14,7 +15,11 @@ import ./order { Refusal, Status, Terms }
 import ./quote { Rates }
 import ./sails { Stocked }
 
-pub fn add_routes(edit router: http.Router<Text>) { router.change("POST /orders", place_order) }
+pub fn add_routes(edit router: http.Router<Text>) {
+  router.read("GET /orders", list_orders)
+  router.read("GET /orders/:id", show_order)
+  router.change("POST /orders", place_order)
+}
 
 data Order is Json, Row {
   id: Id<Orders>,
@@ -27,6 +32,18 @@ data Order is Json, Row {
 // The terms are in the order's own row, so a retry still gets them once the sail has left the
 // stock.
 Order is row_ids.Searchable { skip terms }
+
+data Filter is http.Query { status: Status? }
+
+fn list_orders(user: MaybeStaff<Text>, filter: Filter, paging: owned.Wanted<100>) -> Page<Order> {
+  var orders = access.orders(user)
+  if filter.status is some(status) { orders = orders.where("status = {status}") }
+  db.page<Order>(orders, "id", paging.page())
+}
+
+fn show_order(user: MaybeStaff<Text>, id: Id<Orders>) -> Order {
+  error.found(db.find<Order>(access.orders(user), id))
+}
 
 data NewOrder is Json { boat_id: Id<Boats>, sail_id: Id<Sails>, total_cents: Int }
 

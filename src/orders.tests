@@ -6,7 +6,7 @@ import server/scenarios { Reply, TestClient, anonymous }
 import server/test_db
 import ./database
 import ./main
-import ./scenes { add_customer, admin, boat, edges, is_saved, sail, with_server }
+import ./scenes { add_customer, add_staff, admin, boat, edges, is_saved, sail, with_server }
 
 with scenarios
 
@@ -56,6 +56,10 @@ fn matching_sails(customer: TestClient, boat_id: Int) -> List<Int> {
   ints_in(listed, "sail_id")
 }
 
+fn listed_orders(reader: TestClient, query: Str = "") -> List<Int> {
+  ints_in(reader.get("/orders{query}"), "id")
+}
+
 // Each sail's id, and whether it's available.
 fn stock(reader: TestClient) -> List<(Int, Bool)> {
   listed = reader.get("/sails")
@@ -79,7 +83,7 @@ test "an order is refused unless it's for one's own boat and a sail that matches
     expect place(anonymous(), 1, 1, 71_316).status() == 401
     expect buyer.post("/orders", `{"boat_id": 1, "sail_id": 1}`).status() == 400
 
-    expect test_db.rows("select id from sail_order").is_empty()
+    expect listed_orders(admin()).is_empty()
     expect matching_sails(buyer, 1) == [3, 2, 1] and matching_sails(rival, 2) == [3, 2, 1]
   })
 }
@@ -189,7 +193,7 @@ test "when ten customers order one sail at once, one of them gets it" {
 
     outcomes = tasks.map_index(10, at => outcome(place(customers[at], at + 1, 1, 50_000)))
     expect outcomes.filter(got => got != "sail_taken") == ["placed"]
-    expect test_db.rows("select id from sail_order").size == 1
+    expect listed_orders(admin()).size == 1
   })
 }
 
@@ -214,7 +218,7 @@ test "a retry gets the order, and not `sail_taken`, even if a reply is lost" {
     buyer = open_loft().0.with_header("idempotency-key", "k")
     _ = simulate(only: [:lost_reply], () => place(buyer, 1, 2, 50_000))
     expect outcome(place(buyer, 1, 2, 50_000)) == "placed"
-    expect test_db.rows("select id from sail_order").size == 1
+    expect listed_orders(admin()).size == 1
   })
 }
 
@@ -232,5 +236,32 @@ test "a sail from before there were orders is available, even one that staff cou
 
     _ = admin().post("/boats", boat())
     expect place(admin(), 1, 1, 50_000).int_at("sail.reinforced_areas.0.outline.2.y_mm") == 8130
+  })
+}
+
+test "staff see every order, and to a customer another's is just like one that doesn't exist" {
+  with_server(() => {
+    (buyer, rival) = open_loft()
+    placed = place(buyer, 1, 1, 71_316).body
+    for reader in [buyer, admin(), add_staff("clerk")] {
+      expect reader.get("/orders/1").body == placed
+      expect reader.get("/orders").body == "\{\"items\":[{placed}]}"
+    }
+
+    expect admin().get("/boats/1").status() == 404
+    for path in ["/orders", "/orders/1"] { expect anonymous().get(path).status() == 401 }
+
+    hidden = rival.get("/orders/1")
+    expect hidden.status() == 404 and hidden.body == rival.get("/orders/999").body
+    expect listed_orders(rival).is_empty()
+
+    _ = place(rival, 2, 2, 50_000)
+    for query in ["", "?status=placed"] {
+      expect listed_orders(buyer, query) == [1] and listed_orders(rival, query) == [2]
+      expect listed_orders(admin(), query) == [1, 2]
+    }
+
+    expect listed_orders(admin(), "?status=ready").is_empty()
+    for bad in ["status=lost", "limit=101"] { expect admin().get("/orders?{bad}").status() == 400 }
   })
 }
