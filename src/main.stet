@@ -60,13 +60,13 @@ claim never uses tables.Shared.rows except [
 claim never uses owned.Whole.for_staff except [access.accounts_for_staff]
 
 fn add_routes(edit router: http.Router<Text>) {
-  // Only the health check is public, and a customer can only change boats and place orders.
+  // Only the health check is public. A customer can only change boats, and place or cancel orders.
   claim before http.Router.adds(_, route, _) {
     route.entry is :staff
       or route.entry is :credential and not route.writes
       or route.entry is :credential
         and ["POST /boats", "PUT /boats/:id", "DELETE /boats/:id"].has(route.text)
-      or route.entry is :credential and route.text == "POST /orders"
+      or route.entry is :credential and ["POST /orders", "POST /orders/:id/cancel"].has(route.text)
       or route.text == "GET /healthz" and not route.writes
   }
 

@@ -756,27 +756,44 @@ fn with_stock(scene: fn()) {
   })
 }
 
-// Staff record a sail, and the customer orders it for their first boat.
-fn order_new_sail(customer: TestClient) -> Reply {
-  sail_id = admin().post("/sails", sail()).int_at("id")
-  customer.post("/orders", new_order(customer.get("/boats").int_at("items.0.id"), sail_id, 40_000))
+// Staff record a sail, and the customer orders it for their first boat. Returns the order's path.
+fn order_new_sail(staff: TestClient, customer: TestClient) -> Text {
+  boat_id = customer.get("/boats").int_at("items.0.id")
+  sail_id = staff.post("/sails", sail()).int_at("id")
+  "/orders/{customer.post("/orders", new_order(boat_id, sail_id, 40_000)).int_at("id")}"
 }
 
+// This leaves the same sails available as it found, or the other customer's matches would change.
 fn set_up_customer(name: Str) -> Customer {
-  customer = add_customer(name)
+  (customer, clerk) = (add_customer(name), add_staff("clerk"))
   for _ in 0..2 { _ = customer.post("/boats", boat(name: name)) }
-  _ = admin().post("/sails", sail())  // No order holds this one, so it can be corrected or removed.
-  for _ in 0..2 { _ = order_new_sail(customer) }
+
+  collected = order_new_sail(clerk, customer)
+  for step in ["start", "finish", "collect"] { _ = clerk.post("{collected}/{step}", "") }
+
+  cancelled = customer.post("{order_new_sail(clerk, customer)}/cancel", "")
+  _ = clerk.delete("/sails/{cancelled.int_at("sail.id")}")
+  _ = clerk.put("/sails/2", sail())
+  _ = order_new_sail(clerk, customer)
+
   _ = customer.get("/sails")
   _ = customer.get("/orders?after={customer.get("/orders?limit=1").text_at("next")}")
   _ = customer.get("/boats?after={customer.get("/boats?limit=1").text_at("next")}")
   Customer {
     people: [customer],
-    staff: [add_staff("clerk")],
-    staff_only: ["/accounts/*", "POST PUT DELETE /sails/*", "PUT /rates"],
+    staff: [clerk],
+    staff_only: [
+      "/accounts/*",
+      "POST PUT DELETE /sails/*",
+      "PUT /rates",
+      "/orders/:id/start",
+      "/orders/:id/finish",
+      "/orders/:id/collect",
+    ],
     never_changes: [
       ([customer], "select * from sail"),
       ([customer], "select * from price_list"),
+      ([customer], "select * from sail_order where status not in ('placed', 'cancelled')"),
       ([customer], "select id, name, role, token_hash::text from account"),
     ],
   }

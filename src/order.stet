@@ -1,10 +1,11 @@
-// The rules of an order: when it may be placed, and what it then records.
+// The rules of an order: when it may be placed, what it then records, and the steps of its work.
 import error
 import json { Json }
 import sql { Row }
+import ./access { Role }
 import ./boat { Boat }
 import ./matches { Match }
-import ./offer { Mismatch, Offer }
+import ./offer { Kind, Mismatch, Offer }
 import ./quote { Rates }
 import ./sail { Name }
 import ./sails { SailView, Stocked }
@@ -74,4 +75,48 @@ pub fn Terms.new(
   if already_placed >= max_placed_per_customer { fail Refusal.too_many_orders }
 
   Terms { boat_name: boat.name, sail: json.AsText(stocked.sail_view()), offer: json.AsText(found) }
+}
+
+pub type Step = start | finish | collect | cancel
+
+// It's none if someone in that role can't take the step from that status.
+pub table status_after(step: Step, role: Role, status: Status) -> Status? {
+  :start   | :staff | :placed            => :in_work
+  :finish  | :staff | :in_work           => :ready
+  :collect | :staff | :ready             => :collected
+  :cancel  | _      | :placed            => :cancelled
+  :cancel  | :staff | :in_work or :ready => :cancelled
+  _        | _      | _                  => none
+}
+
+// A sail that work has begun on may no longer be as it was recorded, so it isn't offered again.
+pub table sail_leaves_stock(before: Status, after: Status, kind: Kind) -> Bool {
+  _                  | :collected | _                       => true
+  :in_work or :ready | :cancelled | :new_fittings or :recut => true
+  _                  | _          | _                       => false
+}
+
+// All that a customer can do is to cancel before the work starts, and they always can.
+claim every step: Step, status: Status {
+  status_after(step, :customer, status)
+    == if step == :cancel and status == :placed { some(Status.cancelled) } else { none }
+}
+
+// Staff can end any order that's open. One that has ended never changes, since its sail has gone or
+// may be someone else's.
+claim every step: Step, role: Role, status: Status {
+  if status is :collected | :cancelled {
+    status_after(step, role, status) is none
+  } else {
+    status_after(:cancel, :staff, status) == Status.cancelled
+  }
+}
+
+// No sail goes back on offer that was sold or may have been altered, and no other is lost.
+claim every step: Step, role: Role, before: Status, kind: Kind {
+  if status_after(step, role, before) is some(after) {
+    is_as_recorded = before == :placed or kind == :direct
+    sail_leaves_stock(before, after, kind)
+      == (after == :collected or after == :cancelled and not is_as_recorded)
+  }
 }

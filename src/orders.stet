@@ -4,14 +4,14 @@ import format
 import json { Json }
 import sql { Row }
 import server/db { Page, Tx }
-import server/http { Created, MaybeStaff, SignedIn }
+import server/http { Created, MaybeStaff, SignedIn, Staff }
 import server/owned
 import server/row
 import server/row_ids { Id }
 import server/verbs { Verbs }
 import ./access { Boats, Orders, Sails }
 import ./boats { SavedBoat }
-import ./order { Refusal, Status, Terms }
+import ./order { Refusal, Status, Step, Terms }
 import ./quote { Rates }
 import ./sails { Stocked }
 
@@ -19,6 +19,10 @@ pub fn add_routes(edit router: http.Router<Text>) {
   router.read("GET /orders", list_orders)
   router.read("GET /orders/:id", show_order)
   router.change("POST /orders", place_order)
+  router.change("POST /orders/:id/start", start_order)
+  router.change("POST /orders/:id/finish", finish_order)
+  router.change("POST /orders/:id/collect", collect_order)
+  router.change("POST /orders/:id/cancel", cancel_order)
 }
 
 data Order is Json, Row {
@@ -70,4 +74,42 @@ fn place_order(user: SignedIn<Text>, edit tx: Tx, new: NewOrder) -> Created<Orde
       {terms.boat_name}, {stocked.id}, {terms.sail}, {terms.offer})
     returning *
     """)))
+}
+
+fn start_order(staff: Staff<Text>, edit tx: Tx, id: Id<Orders>) -> Order {
+  take_step(staff, edit tx, access.orders_for_staff(staff), id, :start)
+}
+
+fn finish_order(staff: Staff<Text>, edit tx: Tx, id: Id<Orders>) -> Order {
+  take_step(staff, edit tx, access.orders_for_staff(staff), id, :finish)
+}
+
+fn collect_order(staff: Staff<Text>, edit tx: Tx, id: Id<Orders>) -> Order {
+  take_step(staff, edit tx, access.orders_for_staff(staff), id, :collect)
+}
+
+fn cancel_order(user: MaybeStaff<Text>, edit tx: Tx, id: Id<Orders>) -> Order {
+  take_step(user.staff, edit tx, access.orders(user), id, :cancel)
+}
+
+// `staff` is none if the caller is a customer.
+fn take_step(
+  staff: Staff<Text>?,
+  edit tx: Tx,
+  orders: sql.Writable<Orders, sql.Everyone>,
+  id: Id<Orders>,
+  step: Step,
+) -> Order {
+  before = error.found(tx.find<Order>(orders, id))
+  status = order.status_after(step, access.role_of(staff), before.status)
+    else fail error.conflict(code: "wrong_status")
+  tx.must_change("update {orders} set status = {status} where id = {id}")
+
+  ordered = before.terms.value.offer.value
+  if order.sail_leaves_stock(before.status, status, ordered.offer.value.kind) {
+    remover = staff else panic("a customer only cancels before the work starts")
+    tx.must_change("delete from {access.sails_for_staff(remover)} where id = {ordered.sail_id}")
+  }
+
+  Order { ..before, status }
 }

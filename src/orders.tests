@@ -2,7 +2,7 @@
 import keys
 import tasks
 import server/db { Schema }
-import server/scenarios { Reply, TestClient, anonymous }
+import server/scenarios { Reply, TestClient, anonymous, kill, start, wait }
 import server/test_db
 import ./database
 import ./main
@@ -44,6 +44,10 @@ fn outcome(reply: Reply) -> Text {
     409 => reply.text_at("code")
     else => "{reply.status()}"
   }
+}
+
+fn send_step(sender: TestClient, id: Int, step: Str) -> Text {
+  outcome(sender.post("/orders/{id}/{step}", ""))
 }
 
 fn ints_in(listed: Reply, field: Str) -> List<Int> {
@@ -263,5 +267,143 @@ test "staff see every order, and to a customer another's is just like one that d
 
     expect listed_orders(admin(), "?status=ready").is_empty()
     for bad in ["status=lost", "limit=101"] { expect admin().get("/orders?{bad}").status() == 400 }
+  })
+}
+
+test "a customer can't cancel another's order, or take any other step whatever the id" {
+  with_server(() => {
+    (buyer, rival) = open_loft()
+    placed = place(buyer, 1, 1, 71_316).body
+    for step in ["start", "finish", "collect"] {
+      for (caller, status) in [(buyer, 403), (rival, 403), (anonymous(), 401)] {
+        for id in ["1", "999", "-1", "mine"] {
+          expect caller.post("/orders/{id}/{step}", "").status() == status
+        }
+      }
+
+      expect send_step(admin(), 999, step) == "404"
+    }
+
+    missing = admin().post("/orders/999/cancel", "")
+    expect missing.status() == 404 and rival.post("/orders/1/cancel", "").body == missing.body
+    expect send_step(rival, 1, "cancel") == "404" and buyer.get("/orders/1").body == placed
+
+    expect send_step(admin(), 1, "start") == "in_work" and send_step(rival, 1, "cancel") == "404"
+  })
+}
+
+fn set_cut_cents(cents: Int) {
+  rates = admin().get("/rates")
+  changed = rates.body.replace("\"cut_cents\":{rates.int_at("cut_cents")}", "\"cut_cents\":{cents}")
+  expect admin().put("/rates", changed).int_at("cut_cents") == cents
+}
+
+test "a sail is ordered, cancelled, ordered at a new price and collected, and both orders stay as they were" {
+  with_server(() => {
+    (buyer, rival) = open_loft()
+    first = place(buyer, 1, 1, 71_316)
+    set_cut_cents(7000)
+    expect buyer.put("/boats/1", boat_with_slides("Fulmar")).status() == 200
+    expect buyer.get("/orders/1").body == first.body
+
+    expect send_step(buyer, 1, "cancel") == "cancelled"
+    expect send_step(buyer, 1, "cancel") == "wrong_status"
+    expect stock(rival).has((1, true))
+    for (customer, boat_id) in [(buyer, 1), (rival, 2)] {
+      expect customer.get("/boats/{boat_id}/matches").int_at("items.2.quote.total_cents") == 72_316
+    }
+
+    expect outcome(place(rival, 2, 1, 71_316)) == "quote_changed"
+    second = place(rival, 2, 1, 72_316)
+    expect second.status() == 201 and second.int_at("offer.quote.total_cents") == 72_316
+
+    expect rival.delete("/boats/2").status() == 204
+    for step in ["finish", "collect"] { expect send_step(admin(), 2, step) == "wrong_status" }
+    expect send_step(admin(), 2, "start") == "in_work"
+    expect send_step(rival, 2, "cancel") == "wrong_status"
+    expect send_step(admin(), 2, "finish") == "ready"
+    expect send_step(admin(), 2, "collect") == "collected"
+    expect send_step(admin(), 2, "cancel") == "wrong_status"
+    expect buyer.get("/sails/1").status() == 404 and place(buyer, 1, 1, 72_316).status() == 404
+
+    kill()
+    start([])
+    expect buyer.get("/orders/1").body == first.body.replace("placed", "cancelled")
+    expect rival.get("/orders/2").body == second.body.replace("placed", "collected")
+    expect listed_orders(admin(), "?status=collected") == [2]
+    expect listed_orders(buyer, "?status=collected").is_empty()
+  })
+}
+
+test "once work has started, cancelling puts a sail back on offer only if it needed none" {
+  is_finished = each(false, true)
+  with_server(() => {
+    (buyer, _) = open_loft()
+    for (id, total) in [(1, 71_316), (2, 50_000), (3, 41_200)] {
+      expect place(buyer, 1, id, total).int_at("id") == id
+      expect send_step(admin(), id, "start") == "in_work"
+      if is_finished { expect send_step(admin(), id, "finish") == "ready" }
+      expect stock(buyer).has((id, false))
+      expect send_step(admin(), id, "cancel") == "cancelled"
+    }
+
+    expect stock(buyer) == [(2, true), (4, true)] and matching_sails(buyer, 1) == [2]
+    expect buyer.get("/sails/3").status() == 404
+    expect buyer.get("/orders/3").text_at("sail.fittings.luff") == "bolt_rope"
+  })
+}
+
+test "only orders that are still placed count toward the five, and a filtered list is paged" {
+  with_server(() => {
+    (buyer, _) = open_loft()
+    add_sails_like_2(5)
+    for sail_id in 5..=9 { expect outcome(place(buyer, 1, sail_id, 50_000)) == "placed" }
+
+    expect outcome(place(buyer, 1, 5, 50_000)) == "sail_taken"
+    expect outcome(place(buyer, 1, 4, 10_000)) == "no_match"
+    expect outcome(place(buyer, 1, 2, 49_999)) == "quote_changed"
+    expect outcome(place(buyer, 1, 2, 50_000)) == "too_many_orders"
+    expect send_step(admin(), 1, "start") == "in_work"
+    expect outcome(place(buyer, 1, 2, 50_000)) == "placed"
+
+    path = "/orders?status=placed&limit=2"
+    for reader in [buyer, admin()] {
+      first = reader.get(path)
+      second = reader.get("{path}&after={first.text_at("next")}")
+      third = reader.get("{path}&after={second.text_at("next")}")
+      expect ints_in(first, "sail.id") == [6, 7] and ints_in(second, "sail.id") == [8, 9]
+      expect ints_in(third, "sail.id") == [2] and not third.body.contains(`"next"`)
+    }
+  })
+}
+
+test "a retry gets its first reply even after the boat and the sail have gone" {
+  with_server(() => {
+    (buyer, rival) = open_loft()
+    (keyed, staff) =
+      (buyer.with_header("idempotency-key", "k"), admin().with_header("idempotency-key", "k"))
+    placed = place(keyed, 1, 2, 50_000).body
+    expect buyer.delete("/boats/1").status() == 204
+    for step in ["start", "finish"] { _ = send_step(admin(), 1, step) }
+    for _ in 0..2 { expect send_step(staff, 1, "collect") == "collected" }
+
+    expect place(keyed, 1, 2, 50_000).body == placed
+    expect outcome(place(keyed, 1, 3, 41_200)) == "key_reused"
+    expect place(rival.with_header("idempotency-key", "k"), 1, 2, 50_000).status() == 404
+  })
+}
+
+test "when a customer cancels just as staff start the work, only one of them succeeds" {
+  set_time_limit(5m)
+  with_server(() => {
+    (buyer, _) = open_loft()
+    _ = place(buyer, 1, 1, 71_316)
+    (cancelled, started) = simulate(
+      only: [],
+      () => tasks.all(() => send_step(buyer, 1, "cancel"), () => send_step(admin(), 1, "start")),
+    )
+    status = outcome(buyer.get("/orders/1"))
+    expect [cancelled, started].filter(got => got != "wrong_status") == [status]
+    expect stock(buyer).has((1, status == "cancelled"))
   })
 }

@@ -95,7 +95,7 @@ fn correct_sail(staff: Staff<Text>, edit tx: Tx, id: Id<Sails>, sent: NewSail) -
   Stocked { id, sail: new, available: true }.view()
 }
 
-// For a sail that's been sold, or that its owner has taken back.
+// For a sail that's been sold without an order, or that its owner has taken back.
 fn remove_sail(staff: Staff<Text>, edit tx: Tx, id: Id<Sails>) {
   removed = find_unheld(staff, edit tx, id)
   tx.delete(access.sails_for_staff(staff), removed)
