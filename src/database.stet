@@ -122,5 +122,14 @@ pub Migrations is db.Schema {
           select 1 from sail_order where sail_id = old.id and status in ('placed', 'in_work', 'ready'))
         """,
     ),
+    db_rules.on_update(
+      "order_changes_only_in_status",
+      "sail_order",
+      """
+        (new.id, new.customer_id, new.customer_name, new.boat_name, new.sail_id, new.sail, new.offer)
+        = (old.id, old.customer_id, old.customer_name, old.boat_name, old.sail_id, old.sail, old.offer)
+        """,
+    ),
+    db_rules.on_delete("order_is_never_removed", "sail_order", "false"),
   ]
 }

@@ -407,3 +407,23 @@ test "when a customer cancels just as staff start the work, only one of them suc
     expect stock(buyer).has((1, status == "cancelled"))
   })
 }
+
+test "the database itself refuses to remove an order, or to change more than its status" {
+  with_server(() => {
+    _ = place(open_loft().0, 1, 1, 71_316)
+    with db.Pool = db.new_pool(), db.Db = test_db.of_scene() {
+      expect not is_saved("delete from sail_order")
+      expect not is_saved("update sail_order set id = 2")
+      expect not is_saved("update sail_order set customer_id = 3")
+      expect not is_saved("update sail_order set customer_name = 'Rival'")
+      expect not is_saved("update sail_order set boat_name = 'Tern'")
+      expect not is_saved("update sail_order set sail_id = 2")
+      expect not is_saved("update sail_order set sail = offer")
+      expect not is_saved("update sail_order set offer = sail")
+
+      // A sail that's been sold can't be promised again either.
+      expect is_saved("update sail_order set status = 'collected'")
+      expect not is_saved(second_order_of_each_sail)
+    }
+  })
+}
