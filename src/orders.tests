@@ -427,3 +427,101 @@ test "the database itself refuses to remove an order, or to change more than its
     }
   })
 }
+
+// Buyer, Rival and the admin, who have boats 1, 2 and 3.
+type Person = Int where 0 <= it <= 2
+type SailId = Int where 1 <= it <= 4
+type Action = order_sail(Person, SailId) | step(Person, which: u8, order.Step) | remove_sail(SailId)
+type Actions = List<Action> where it.size <= 16
+
+const quoted_totals = [71_316, 50_000, 41_200, 10_000]
+
+// A plain model of the orders and the stock, from the ticket's words.
+data ModelOrder { id: Int, customer: Person, sail_id: Int, status: Text }
+data ModelLoft { people: List<TestClient>, sail_ids: List<Int>, orders: List<ModelOrder> = [] }
+
+fn ModelLoft.is_held(self, sail_id: Int) -> Bool {
+  @orders.any(made => made.sail_id == sail_id and ["placed", "in_work", "ready"].has(made.status))
+}
+
+fn ModelLoft.refusal_for(self, sail_id: Int) -> Str? {
+  if not @sail_ids.has(sail_id) { "404" } else if @is_held(sail_id) { "sail_taken" } else { none }
+}
+
+fn ModelLoft.order_sail(edit self, customer: Person, sail_id: SailId) {
+  reply = place(@people[customer], customer + 1, sail_id, quoted_totals[sail_id - 1])
+  expect outcome(reply)
+    == (@refusal_for(sail_id) else if sail_id == 4 { "no_match" } else { "placed" })
+  if reply.status() == 201 {
+    @orders.push(ModelOrder { id: reply.int_at("id"), customer, sail_id, status: "placed" })
+  }
+}
+
+fn ModelOrder.outcome_of(self, sender: Person, step: order.Step) -> Str {
+  is_staff = sender == 2
+  match step {
+    :start | :finish | :collect if not is_staff => "403"
+    :cancel if not is_staff and sender != @customer => "404"
+    :start if @status == "placed" => "in_work"
+    :finish if @status == "in_work" => "ready"
+    :collect if @status == "ready" => "collected"
+    :cancel if @status == "placed" or is_staff and ["in_work", "ready"].has(@status) => "cancelled"
+    else => "wrong_status"
+  }
+}
+
+fn ModelLoft.step(edit self, sender: Person, at: Int, step: order.Step) {
+  before = @orders[at]
+  got = send_step(@people[sender], before.id, step.name)
+  expect got == before.outcome_of(sender, step)
+  if ["403", "404", "wrong_status"].has(got) { return }
+
+  @orders[at].status = got
+  is_direct = before.sail_id == 2
+  if got == "collected" or got == "cancelled" and not (before.status == "placed" or is_direct) {
+    @sail_ids.retain(id => id != before.sail_id)
+  }
+}
+
+fn ModelLoft.remove_sail(edit self, sail_id: SailId) {
+  got = outcome(admin().delete("/sails/{sail_id}"))
+  expect got == (@refusal_for(sail_id) else "204")
+  if got == "204" { @sail_ids.retain(id => id != sail_id) }
+}
+
+fn ModelLoft.compare_with_server(self) {
+  for person, client in @people {
+    expect stock(client) == @sail_ids.map(id => (id, not @is_held(id)))
+    expect matching_sails(client, person + 1) == [3, 2, 1].filter(id => @refusal_for(id) is none)
+
+    visible = @orders.filter(made => person == 2 or made.customer == person)
+    listed = client.get("/orders")
+    expect ints_in(listed, "id") == visible.map(made => made.id)
+    for at, made in visible { expect listed.text_at("items.{at}.status") == made.status }
+  }
+}
+
+test "orders, their steps and the stock agree with a plain model" (actions: Actions) {
+  set_time_limit(5m)
+  with_server(() => {
+    (buyer, rival) = open_loft()
+    _ = admin().post("/boats", boat_with_slides("Launch"))
+    var model = ModelLoft { people: [buyer, rival, admin()], sail_ids: [1, 2, 3, 4] }
+
+    // Chance seldom gets an order as far as `ready`, so it starts with one at each stage.
+    for at in 0..3 {
+      model.order_sail(at % 2, at + 1)
+      for step in order.Step.all[..at] { model.step(2, at, step) }
+    }
+
+    for action in actions {
+      match action {
+        :order_sail(customer, sail_id) => model.order_sail(customer, sail_id)
+        :step(sender, which, step) => model.step(sender, Int(which) % model.orders.size, step)
+        :remove_sail(sail_id) => model.remove_sail(sail_id)
+      }
+
+      model.compare_with_server()
+    }
+  })
+}
