@@ -62,11 +62,11 @@ claim never uses owned.Whole.for_staff except [access.accounts_for_staff]
 fn add_routes(edit router: http.Router<Text>) {
   // Only the health check is public. A customer can only change boats, and place or cancel orders.
   claim before http.Router.adds(_, route, _) {
+    is_signed_in = route.entry is :credential | :maybe_staff
     route.entry is :staff
-      or route.entry is :credential and not route.writes
-      or route.entry is :credential
-        and ["POST /boats", "PUT /boats/:id", "DELETE /boats/:id"].has(route.text)
-      or route.entry is :credential and ["POST /orders", "POST /orders/:id/cancel"].has(route.text)
+      or is_signed_in and not route.writes
+      or is_signed_in and ["POST /boats", "PUT /boats/:id", "DELETE /boats/:id"].has(route.text)
+      or is_signed_in and ["POST /orders", "POST /orders/:id/cancel"].has(route.text)
       or route.text == "GET /healthz" and not route.writes
   }
 

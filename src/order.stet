@@ -74,6 +74,10 @@ pub fn Terms.new(
   if found.offer.value.quote.total_cents != total_cents { fail Refusal.quote_changed }
   if already_placed >= max_placed_per_customer { fail Refusal.too_many_orders }
 
+  spec lines = found.offer.value.quote.alterations
+  prove every line in lines { line.cost_cents >= 0 }
+  prove lines.sum(line => line.cost_cents) >= 0
+
   Terms { boat_name: boat.name, sail: json.AsText(stocked.sail_view()), offer: json.AsText(found) }
 }
 
