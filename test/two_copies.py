@@ -1,0 +1,169 @@
+#!/usr/bin/env python3
+"""Races orders between two copies of the built server that share a database, and then orders and
+lists the largest sails that it allows."""
+import http.client
+import json
+import os
+import subprocess
+import threading
+import time
+from collections import Counter
+from concurrent.futures import ThreadPoolExecutor
+
+ROUNDS = int(os.environ.get("ROUNDS", 20))
+ADMIN = "the-admin-token-for-this-script"
+PORTS = [int(os.environ["PORT"]) + n for n in range(2)]
+SPACE = {"luff_mm": 8000, "leech_mm": 8544, "foot_mm": 3000}
+SAIL = {
+    "name": "sail", "price_cents": 50_000, "cloth_gsm": 280, "edges": SPACE, "reinforced_areas": [],
+    "fittings": {"head": "ring", "tack": "ring", "clew": "ring", "luff": "slides", "foot": "plain"},
+}
+
+
+def send(port, token, method, path, body=None):
+    connection = http.client.HTTPConnection("127.0.0.1", port, timeout=60)
+    headers = {"authorization": f"Bearer {token}", "content-type": "application/json"}
+    connection.request(method, path, body and json.dumps(body, ensure_ascii=False).encode(), headers)
+    reply = connection.getresponse()
+    text = reply.read()
+    connection.close()
+    return reply.status, text and json.loads(text)
+
+
+def call(*request):
+    status, reply = send(PORTS[0], *request)
+    assert status < 300, (request[1:3], status, reply)
+    return reply
+
+
+def race(requests):
+    """Sends them at once, to each copy in turn. Returns each one's status, or the code of a 409."""
+    start = threading.Barrier(len(requests))
+
+    def run(at):
+        start.wait()
+        status, reply = send(PORTS[at % 2], *requests[at])
+        return reply["code"] if status == 409 else status
+
+    with ThreadPoolExecutor(len(requests)) as pool:
+        return list(pool.map(run, range(len(requests))))
+
+
+class Customer:
+    def __init__(self, name="Ann", **boat):
+        self.id = call(ADMIN, "POST", "/accounts", {"name": name, "role": "customer"})["id"]
+        self.token = call(ADMIN, "POST", f"/accounts/{self.id}/token")["token"]
+        self.boat_id = call(self.token, "POST", "/boats", {"name": name, "space": SPACE, **boat})["id"]
+
+    def order(self, sail_id, total=50_000):
+        body = {"boat_id": self.boat_id, "sail_id": sail_id, "total_cents": total}
+        return self.token, "POST", "/orders", body
+
+    def placed(self):
+        return call(self.token, "GET", "/orders?status=placed")["items"]
+
+
+def add_sail(**changes):
+    return call(ADMIN, "POST", "/sails", {**SAIL, **changes})["id"]
+
+
+def check_one_sail_for_ten_customers():
+    customers, sail_id = [Customer() for _ in range(10)], add_sail()
+    outcomes = race([customer.order(sail_id) for customer in customers])
+    assert Counter(outcomes) == {201: 1, "sail_taken": 9}, outcomes
+    assert [len(customer.placed()) for customer in customers] == [got == 201 for got in outcomes]
+
+
+def check_ten_sails_for_one_customer():
+    customer = Customer()
+    outcomes = race([customer.order(add_sail()) for _ in range(10)])
+    assert Counter(outcomes) == {201: 5, "too_many_orders": 5} and len(customer.placed()) == 5, outcomes
+
+
+def check_a_sail_each():
+    outcomes = race([Customer().order(add_sail()) for _ in range(20)])
+    assert set(outcomes) == {201}, outcomes
+
+
+def check_order_against_staff():
+    customer = Customer()
+    for method, body, if_staff_are_first in [
+        ("PUT", {**SAIL, "price_cents": 60_000}, ["quote_changed", 200]),
+        ("DELETE", None, [404, 204]),
+    ]:
+        sail_id = add_sail()
+        outcomes = race([customer.order(sail_id), (ADMIN, method, f"/sails/{sail_id}", body)])
+        assert outcomes in ([201, "sail_taken"], if_staff_are_first), outcomes
+
+
+def check_order_against_collection():
+    sail_id = add_sail()
+    path = f"/orders/{call(*Customer().order(sail_id))['id']}"
+    for step in "start", "finish":
+        call(ADMIN, "POST", f"{path}/{step}")
+    outcomes = race([Customer().order(sail_id), (ADMIN, "POST", f"{path}/collect")])
+    assert outcomes in (["sail_taken", 200], [404, 200]), outcomes
+
+
+def check_largest_orders():
+    """A full page of orders, with the longest names, the most areas and the highest prices."""
+    name, highest = "\N{WATER WAVE}" * 100, 100_000_000
+    call(ADMIN, "PUT", "/rates", dict.fromkeys(call(ADMIN, "GET", "/rates"), highest))
+    customer = Customer(name, space={"luff_mm": 80_000, "leech_mm": 85_440, "foot_mm": 30_000},
+                        fittings={"luff": "hanks", "foot": "slides", "tack": "webbing_loop"})
+    areas = [
+        {"name": name, "uncuttable": True,
+         "outline": [{"x_mm": 10_000 + 20 * n, "y_mm": 10_000 + 500 * at + n * n} for n in range(16)]}
+        for at in range(32)
+    ]
+
+    expected = []
+    for at in range(101):
+        sail_id = add_sail(name=name, price_cents=highest, reinforced_areas=areas,
+                           edges={"luff_mm": 93_000, "leech_mm": 100_000, "foot_mm": 36_756})
+        sail = call(customer.token, "GET", f"/sails/{sail_id}")
+        offer = call(customer.token, "GET", f"/boats/{customer.boat_id}/matches/{sail_id}")["offer"]
+        order = call(*customer.order(sail_id, offer["quote"]["total_cents"]))
+        assert sail.pop("available") and (order["sail"], order["offer"]) == (sail, offer)
+
+        last_step, status = ("collect", "collected") if at % 2 else ("cancel", "cancelled")
+        for step in "start", "finish", last_step:
+            call(ADMIN, "POST", f"/orders/{order['id']}/{step}")
+        expected.append({**order, "status": status})
+
+    started = time.monotonic()
+    page = call(customer.token, "GET", "/orders")
+    print(f"A page of the largest orders took {time.monotonic() - started:.2f} s")
+    assert page["items"] == expected[:100]
+    assert call(customer.token, "GET", f"/orders?after={page['next']}") == {"items": expected[100:]}
+
+
+def wait_until_ready(port):
+    for _ in range(300):
+        try:
+            return send(port, ADMIN, "GET", "/rates")
+        except ConnectionError:
+            time.sleep(0.1)
+    raise SystemExit("A server didn't start.")
+
+
+with open("servers.log", "a") as log:
+    servers = [
+        subprocess.Popen([os.environ["PROGRAM"]], stderr=log,
+                         env={**os.environ, "ADMIN_TOKEN": ADMIN, "PORT": str(port)})
+        for port in PORTS
+    ]
+try:
+    for port in PORTS:
+        wait_until_ready(port)
+    for _ in range(ROUNDS):
+        check_one_sail_for_ten_customers()
+        check_ten_sails_for_one_customer()
+        check_a_sail_each()
+        check_order_against_staff()
+        check_order_against_collection()
+    check_largest_orders()
+finally:
+    for server in servers:
+        server.terminate()
+        server.wait()
