@@ -12,7 +12,7 @@ import ./offer { Mismatch, Offer }
 import ./quote { Rates }
 import ./rates
 import ./sail { Name }
-import ./sails { Stocked }
+import ./sails { SailRow, Stocked }
 
 pub fn add_routes(edit router: http.Router<Text>) {
   // A thousand sails take all of a request's usual CPU time. With a time limit of its own, the
@@ -50,11 +50,18 @@ fn list_matches(
   window: Window,
 ) -> Matches {
   (boat, prices) = (boats.find(user, id).boat, rates.current_rates(user))
-  stock = sails.with_availability(access.sails(user))
+
+  // For the whole stock, this is quicker than looking up each sail's hold.
+  held = Set.of(db.all<Id<Sails>>("select sail_id from {access.holds()}"))
+
   var found = List<Match>(), after: Text? = none
   loop {
-    batch = db.page<Stocked>(stock, "id", db.PageRequest { after, limit: batch_size })
-    found.append(request.compute(() => matches_among(batch.items, boat, prices)))
+    batch = db.page<SailRow>(access.sails(user), "id", db.PageRequest { after, limit: batch_size })
+    stock = batch.items.map(saved => {
+      Stocked { id: saved.id, sail: saved.sail, available: not held.has(saved.id) }
+    })
+
+    found.append(request.compute(() => matches_among(stock, boat, prices)))
     after = batch.next else break
   }
 

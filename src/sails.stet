@@ -21,14 +21,15 @@ pub fn add_routes(edit router: http.Router<Text>) {
   router.change("DELETE /sails/:id", remove_sail)
 }
 
-data SailRow is Row { id: Id<Sails>, sail: Sail }
+pub data SailRow is Row { id: Id<Sails>, sail: Sail }
 
 // A sail is available unless an order holds it.
 pub data Stocked is Row { id: Id<Sails>, sail: Sail, available: Bool }
 
+// This looks up each sail's hold. With `not exists`, Postgres reads all the holds for every page.
 pub fn with_availability(sails: sql.Rows<Sails>) -> sql.Rows<Stocked> {
   """
-    select sail.*, not exists (select 1 from {access.holds()} hold where hold.sail_id = sail.id) as available
+    select sail.*, (select 1 from {access.holds()} hold where hold.sail_id = sail.id) is null as available
     from {sails}
     """
 }
