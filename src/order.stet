@@ -65,6 +65,8 @@ pub fn Terms.new(
   claim (fails Refusal.sail_taken) == not stocked.available
   claim (fails Refusal.no_match) == (stocked.available and not has_offer)
   claim (fails Refusal.quote_changed) == (stocked.available and has_offer and not is_at_quote)
+  claim (fails Refusal.too_many_orders)
+    == (stocked.available and is_at_quote and already_placed >= 5)
   claim succeeds == (stocked.available and is_at_quote and already_placed < 5)
 
   found = Match(stocked, boat, rates) catch Mismatch(reason) {
