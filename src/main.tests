@@ -865,7 +865,7 @@ fn set_up_with_staff(name: Str) -> Customer {
   Customer { people: customer.staff + customer.people }
 }
 
-// Each seed takes about 5 s, however few requests it's asked for.
+// Each seed takes about 12 s, however few requests it's asked for.
 type SearchSeed = u8 where it < 24
 
 test "generated requests from staff and customers never get a 500" (seed: SearchSeed) {

@@ -141,14 +141,19 @@ test "a held sail is in nobody's matches, and can't be corrected or removed" {
 
 test "when a sail is ordered just as staff correct or remove it, only one of them succeeds" {
   set_time_limit(5m)
-  method = each("PUT", "DELETE")
+
+  // An order sends more statements, so it only wins with a head start.
+  (method, head_start) = (each("PUT", "DELETE"), each(0s, 1ms, 5ms, 1s))
   with_server(() => {
     (buyer, _) = open_loft()
     (placed, changed) = simulate(
       only: [],
       () => tasks.all(
         () => place(buyer, 1, 2, 50_000),
-        () => admin().call(method, "/sails/2", sail(price: 60_000)),
+        () => {
+          wait(head_start)
+          admin().call(method, "/sails/2", sail(price: 60_000))
+        },
       ),
     )
     if placed.status() == 201 {

@@ -105,6 +105,14 @@ def check_order_against_collection():
     assert outcomes in (["sail_taken", 200], [404, 200]), outcomes
 
 
+def check_cancelling_against_starting():
+    customer, sail_id = Customer(), add_sail()
+    path = f"/orders/{call(*customer.order(sail_id))['id']}"
+    outcomes = race([(customer.token, "POST", f"{path}/cancel"), (ADMIN, "POST", f"{path}/start")])
+    assert outcomes in ([200, "wrong_status"], ["wrong_status", 200]), outcomes
+    assert call(ADMIN, "GET", f"/sails/{sail_id}")["available"] == (outcomes[0] == 200)
+
+
 def check_largest_orders():
     """A full page of orders, with the longest names, the most areas and the highest prices."""
     name, highest = "\N{WATER WAVE}" * 100, 100_000_000
@@ -162,6 +170,7 @@ try:
         check_a_sail_each()
         check_order_against_staff()
         check_order_against_collection()
+        check_cancelling_against_starting()
     check_largest_orders()
 finally:
     for server in servers:
