@@ -1,7 +1,10 @@
 # Notes
 
 ## Open questions
-None.
+- Should an order be reopened after staff have corrected its sail? The ticket keeps the agreed offer
+  "whatever today's quote would be", but that offer's cut might now cross an uncuttable area, or leave
+  a sail that doesn't fit. Rules 1, 2 and 5 come first, so just those corrections that spoil the offer
+  get 409 `sail_changed`. A new price doesn't, so the loft may honour less than the sail's owner now asks.
 
 ## Rules that must always hold
 1. A recut sail lies entirely within its original outline.
@@ -19,6 +22,8 @@ None.
 11. An order is the true offer for its boat and sail when it was placed, at the total that its
     customer sent. Only its status ever changes, and it's never removed.
 12. Only its customer and staff can see or change an order.
+13. Only staff can reopen an order.
+14. A reopened order is the same order, at the total that its customer agreed to.
 
 ## Other rules
 - Lengths are whole millimetres, from 1 mm to 100 m. Edges that lie flat, such as 3, 5 and 8 m, aren't
@@ -57,6 +62,13 @@ None.
   they cancel those as they would anyone's.
 - An order or a step that's repeated under its `idempotency-key` gets the first reply, with the status
   that it had then, even if the boat or the sail has since gone.
+- An order can't be reopened while another holds its sail, even one of the same customer's. Nor can it
+  once the sail has left the stock for any reason, even if staff have recorded it afresh.
+- Reopening never looks at the boat, and an order doesn't keep the boat's limits. So a correction that
+  changes the finished sail's edges, cloth weight or fittings at all stops it, even if that sail would
+  still fit. Correcting the sail back lets the order be reopened.
+- A reopened order shows the sail as it was when it was ordered, and still charges for any fitting that
+  a correction has made needless.
 - Matches that cost the same are in the order that their sails were recorded.
 - A customer may have 100 boats. Staff see nothing of one but the name and the offer in its orders.
 - The number of boats is no secret, and nor is that of orders. Each kind is numbered in one series, so
