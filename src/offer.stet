@@ -70,6 +70,14 @@ pub fn Offer.new(sail: Sail, boat: Boat, rates: Rates) -> Offer {
   best_of(all_recuts(sail, boat, rates)) else fail Mismatch.no_cut_fits
 }
 
+// Whether the listed work, done to this sail, is allowed and leaves the edges and the fittings that
+// were offered. The sail may have been corrected since the offer was made.
+pub fn Offer.can_be_made_from(self, sail: Sail) -> Bool {
+  edges = if @cut is some(made) { made.applied_to(sail) } else { some(sail.edges) }
+  needed = work_needed(sail.fittings, @fittings, @cut?.new_edge, @edges)
+  edges == @edges and needed.all(job => @quote.alterations.any(line => line.work.value == job))
+}
+
 fn all_recuts(sail: Sail, boat: Boat, rates: Rates) -> List<Offer> {
   claim every edge: Edge {
     if recut(edge, sail, boat, rates) is some(offer) { result.has(offer) }
