@@ -771,7 +771,10 @@ fn set_up_customer(name: Str) -> Customer {
   collected = order_new_sail(clerk, customer)
   for step in ["start", "finish", "collect"] { _ = clerk.post("{collected}/{step}", "") }
 
-  cancelled = customer.post("{order_new_sail(clerk, customer)}/cancel", "")
+  reopened = order_new_sail(clerk, customer)
+  for step in ["cancel", "reopen"] { _ = clerk.post("{reopened}/{step}", "") }
+
+  cancelled = customer.post("{reopened}/cancel", "")
   _ = clerk.delete("/sails/{cancelled.int_at("sail.id")}")
   _ = clerk.put("/sails/2", sail())
   _ = order_new_sail(clerk, customer)
@@ -789,6 +792,7 @@ fn set_up_customer(name: Str) -> Customer {
       "/orders/:id/start",
       "/orders/:id/finish",
       "/orders/:id/collect",
+      "/orders/:id/reopen",
     ],
     never_changes: [
       ([customer], "select * from sail"),

@@ -21,6 +21,8 @@ pub table Refusal | code: error.Sentence {
   no_match        | "no_match"
   quote_changed   | "quote_changed"
   too_many_orders | "too_many_orders"
+  sail_gone       | "sail_gone"
+  sail_changed    | "sail_changed"
 }
 
 // What was agreed. These are copies, since the boat and the rates may change, and the sail may go.
@@ -83,7 +85,19 @@ pub fn Terms.new(
   Terms { boat_name: boat.name, sail: json.AsText(stocked.sail_view()), offer: json.AsText(found) }
 }
 
-pub type Step = start | finish | collect | cancel
+// A cancelled order doesn't hold its sail, so that may since have been sold, ordered or corrected.
+// `stocked` is none if it has left the stock.
+pub fn Terms.refusal_to_reopen(self, stocked: Stocked?) -> Refusal? {
+  today = stocked else return :sail_gone
+  if not today.available { return :sail_taken }
+
+  agreed = @offer.value
+  if today.sail.cloth_gsm != agreed.cloth_gsm { return :sail_changed }
+  if not agreed.offer.value.can_be_made_from(today.sail) { return :sail_changed }
+  none
+}
+
+pub type Step = start | finish | collect | cancel | reopen
 
 // It's none if someone in that role can't take the step from that status.
 pub table status_after(step: Step, role: Role, status: Status) -> Status? {
@@ -92,6 +106,7 @@ pub table status_after(step: Step, role: Role, status: Status) -> Status? {
   :collect | :staff | :ready             => :collected
   :cancel  | _      | :placed            => :cancelled
   :cancel  | :staff | :in_work or :ready => :cancelled
+  :reopen  | :staff | :cancelled         => :placed
   _        | _      | _                  => none
 }
 
@@ -108,10 +123,12 @@ claim every step: Step, status: Status {
     == if step == :cancel and status == :placed { some(Status.cancelled) } else { none }
 }
 
-// Staff can end any order that's open. One that has ended never changes, since its sail has gone or
-// may be someone else's.
+// Staff can end any order that's open. One that has ended never changes, except that staff can
+// reopen one that was cancelled.
 claim every step: Step, role: Role, status: Status {
-  if status is :collected | :cancelled {
+  if status == :cancelled and step == :reopen and role == :staff {
+    status_after(step, role, status) == Status.placed
+  } else if status is :collected | :cancelled {
     status_after(step, role, status) is none
   } else {
     status_after(:cancel, :staff, status) == Status.cancelled

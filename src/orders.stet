@@ -23,6 +23,7 @@ pub fn add_routes(edit router: http.Router<Text>) {
   router.change("POST /orders/:id/finish", finish_order)
   router.change("POST /orders/:id/collect", collect_order)
   router.change("POST /orders/:id/cancel", cancel_order)
+  router.change("POST /orders/:id/reopen", reopen_order)
 }
 
 data Order is Json, Row {
@@ -92,6 +93,10 @@ fn cancel_order(user: MaybeStaff<Text>, edit tx: Tx, id: Id<Orders>) -> Order {
   take_step(user.staff, edit tx, access.orders(user), id, :cancel)
 }
 
+fn reopen_order(staff: Staff<Text>, edit tx: Tx, id: Id<Orders>) -> Order {
+  take_step(staff, edit tx, access.orders_for_staff(staff), id, :reopen)
+}
+
 // `staff` is none if the caller is a customer.
 fn take_step(
   staff: Staff<Text>?,
@@ -103,9 +108,17 @@ fn take_step(
   before = error.found(tx.find<Order>(orders, id))
   status = order.status_after(step, access.role_of(staff), before.status)
     else fail error.conflict(code: "wrong_status")
-  tx.must_change("update {orders} set status = {status} where id = {id}")
 
   ordered = before.terms.value.offer.value
+  if step == :reopen {
+    reopener = staff else panic("only staff reopen an order")
+    stocked = sails.find_for_staff(reopener, edit tx, ordered.sail_id)
+    if before.terms.value.refusal_to_reopen(stocked) is some(reason) {
+      fail error.conflict(code: reason.code)
+    }
+  }
+
+  tx.must_change("update {orders} set status = {status} where id = {id}")
   if order.sail_leaves_stock(before.status, status, ordered.offer.value.kind) {
     remover = staff else panic("a customer only cancels before the work starts")
     tx.must_change("delete from {access.sails_for_staff(remover)} where id = {ordered.sail_id}")

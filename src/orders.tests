@@ -279,7 +279,7 @@ test "a customer can't cancel another's order, or take any other step whatever t
   with_server(() => {
     (buyer, rival) = open_loft()
     placed = place(buyer, 1, 1, 71_316).body
-    for step in ["start", "finish", "collect"] {
+    for step in ["start", "finish", "collect", "reopen"] {
       for (caller, status) in [(buyer, 403), (rival, 403), (anonymous(), 401)] {
         for id in ["1", "999", "-1", "mine"] {
           expect caller.post("/orders/{id}/{step}", "").status() == status
@@ -433,6 +433,127 @@ test "the database itself refuses to remove an order, or to change more than its
   })
 }
 
+test "staff reopen an order just as it was placed, whatever has become of the rates and the boat" {
+  with_server(() => {
+    (buyer, rival) = open_loft()
+    placed = place(buyer, 1, 1, 71_316).body
+    expect send_step(admin(), 1, "reopen") == "wrong_status"
+    expect send_step(buyer, 1, "cancel") == "cancelled"
+    for customer in [buyer, rival] { expect send_step(customer, 1, "reopen") == "403" }
+    expect outcome(buyer.get("/orders/1")) == "cancelled" and stock(buyer).has((1, true))
+
+    set_cut_cents(7000)
+    expect buyer.get("/boats/1/matches/1").int_at("offer.quote.total_cents") == 72_316
+    expect buyer.put("/boats/1", boat_with_slides("Fulmar")).status() == 200
+    reopened = admin().post("/orders/1/reopen", "")
+    expect reopened.status() == 200 and reopened.body == placed
+    expect send_step(admin(), 1, "reopen") == "wrong_status"
+
+    expect buyer.get("/orders").body == "\{\"items\":[{placed}]}"
+    expect listed_orders(buyer, "?status=placed") == [1]
+    expect listed_orders(buyer, "?status=cancelled").is_empty()
+    expect stock(buyer).has((1, false))
+    expect matching_sails(buyer, 1) == [3, 2] and matching_sails(rival, 2) == [3, 2]
+
+    expect send_step(buyer, 1, "cancel") == "cancelled" and buyer.delete("/boats/1").status() == 204
+    keyed = admin().with_header("idempotency-key", "k")
+    for _ in 0..2 { expect send_step(keyed, 1, "reopen") == "placed" }
+    for step in ["start", "finish", "collect"] {
+      expect admin().post("/orders/1/{step}", "").status() == 200
+      expect send_step(admin(), 1, "reopen") == "wrong_status"
+    }
+
+    expect buyer.get("/sails/1").status() == 404
+    kill()
+    start([])
+    expect buyer.get("/orders/1").body == placed.replace("placed", "collected")
+  })
+}
+
+test "an order that was cancelled in work is reopened as `placed`, unless its sail left the stock" {
+  with_server(() => {
+    (_, rival) = open_loft()
+    for (sail_id, total) in [(2, 50_000), (3, 41_200)] {
+      id = place(rival, 2, sail_id, total).int_at("id")
+      for step in ["start", "cancel"] { _ = send_step(admin(), id, step) }
+    }
+
+    expect send_step(admin(), 1, "reopen") == "placed"
+    expect send_step(admin(), 2, "reopen") == "sail_gone"
+    expect outcome(rival.get("/orders/2")) == "cancelled" and rival.get("/sails/3").status() == 404
+  })
+}
+
+test "a reopened order counts toward its customer's five, but isn't stopped by them" {
+  with_server(() => {
+    (_, rival) = open_loft()
+    _ = place(rival, 2, 2, 50_000)
+    expect send_step(rival, 1, "cancel") == "cancelled"
+    add_sails_like_2(6)
+    for sail_id in 5..=9 { expect outcome(place(rival, 2, sail_id, 50_000)) == "placed" }
+
+    expect send_step(admin(), 1, "reopen") == "placed"
+    expect listed_orders(rival, "?status=placed").size == 6
+    for (id, then) in [(2, "too_many_orders"), (3, "placed")] {
+      expect send_step(rival, id, "cancel") == "cancelled"
+      expect outcome(place(rival, 2, 10, 50_000)) == then
+    }
+  })
+}
+
+test "an order isn't reopened while another holds its sail, or once that's sold or removed" {
+  with_server(() => {
+    (buyer, rival) = open_loft()
+    for (id, total) in [(1, 71_316), (2, 50_000)] {
+      _ = place(buyer, 1, id, total)
+      expect send_step(buyer, id, "cancel") == "cancelled"
+    }
+
+    _ = place(rival, 2, 1, 71_316)
+    for step in ["start", "finish", "collect"] {
+      expect send_step(admin(), 1, "reopen") == "sail_taken"
+      expect admin().post("/orders/3/{step}", "").status() == 200
+    }
+
+    expect send_step(admin(), 1, "reopen") == "sail_gone"
+
+    expect admin().delete("/sails/2").status() == 204
+    add_sails_like_2(1)
+    expect send_step(admin(), 2, "reopen") == "sail_gone"
+    expect listed_orders(buyer, "?status=cancelled") == [1, 2]
+  })
+}
+
+test "a correction to its sail stops an order from being reopened only if it spoils the offer" {
+  with_server(() => {
+    (buyer, rival) = open_loft()
+    placed = place(buyer, 1, 1, 71_316).body
+    expect send_step(buyer, 1, "cancel") == "cancelled"
+
+    lengths = edges(9000, 9657, 3500)
+    across_cut = scenes.uncuttable([(1400, 3900), (1600, 3900), (1500, 4200)])
+    for spoiled in [
+      sail(lengths, areas: across_cut),
+      sail(edges(7000, 7826, 3500)),
+      sail(lengths).replace("slides", "hanks"),
+      sail(lengths).replace("280", "281"),
+    ] {
+      expect admin().put("/sails/1", spoiled).status() == 200
+      expect send_step(admin(), 1, "reopen") == "sail_changed"
+      expect outcome(buyer.get("/orders/1")) == "cancelled" and stock(buyer).has((1, true))
+    }
+
+    _ = place(rival, 2, 1, 71_316)
+    expect send_step(admin(), 1, "reopen") == "sail_taken"
+    expect send_step(rival, 2, "cancel") == "cancelled"
+
+    at_tack = scenes.uncuttable([(0, 0), (400, 0), (0, 600)])
+    harmless = sail(lengths, price: 90_000, areas: at_tack).replace("Dacron main", "Old main")
+    expect admin().put("/sails/1", harmless).status() == 200
+    expect admin().post("/orders/1/reopen", "").body == placed
+  })
+}
+
 // Buyer, Rival and the admin, who have boats 1, 2 and 3.
 type Person = Int where 0 <= it <= 2
 type SailId = Int where 1 <= it <= 4
@@ -462,15 +583,18 @@ fn ModelLoft.order_sail(edit self, customer: Person, sail_id: SailId) {
   }
 }
 
-fn ModelOrder.outcome_of(self, sender: Person, step: order.Step) -> Str {
+fn ModelOrder.outcome_of(self, sender: Person, step: order.Step, loft: ModelLoft) -> Str {
   is_staff = sender == 2
   match step {
-    :start | :finish | :collect if not is_staff => "403"
+    :start | :finish | :collect | :reopen if not is_staff => "403"
     :cancel if not is_staff and sender != @customer => "404"
     :start if @status == "placed" => "in_work"
     :finish if @status == "in_work" => "ready"
     :collect if @status == "ready" => "collected"
     :cancel if @status == "placed" or is_staff and ["in_work", "ready"].has(@status) => "cancelled"
+    :reopen if @status != "cancelled" => "wrong_status"
+    :reopen if not loft.sail_ids.has(@sail_id) => "sail_gone"
+    :reopen => if loft.is_held(@sail_id) { "sail_taken" } else { "placed" }
     else => "wrong_status"
   }
 }
@@ -478,8 +602,8 @@ fn ModelOrder.outcome_of(self, sender: Person, step: order.Step) -> Str {
 fn ModelLoft.step(edit self, sender: Person, at: Int, step: order.Step) {
   before = @orders[at]
   got = send_step(@people[sender], before.id, step.name)
-  expect got == before.outcome_of(sender, step)
-  if ["403", "404", "wrong_status"].has(got) { return }
+  expect got == before.outcome_of(sender, step, self)
+  if ["403", "404", "wrong_status", "sail_gone", "sail_taken"].has(got) { return }
 
   @orders[at].status = got
   is_direct = before.sail_id == 2
@@ -518,6 +642,10 @@ test "orders, their steps and the stock agree with a plain model" (actions: Acti
       model.order_sail(at % 2, at + 1)
       for step in order.Step.all[..at] { model.step(2, at, step) }
     }
+
+    // It also has a cancelled one, whose sail has been ordered again.
+    model.step(0, 0, :cancel)
+    model.order_sail(1, 1)
 
     for action in actions {
       match action {

@@ -83,9 +83,12 @@ fn add_sail(staff: Staff<Text>, edit tx: Tx, sent: NewSail) -> Created<StockView
   Created(row.required(added).view())
 }
 
+pub fn find_for_staff(staff: Staff<Text>, edit tx: Tx, id: Id<Sails>) -> Stocked? {
+  tx.find<Stocked>(with_availability(access.sails_for_staff(staff).read_only()), id)
+}
+
 fn find_unheld(staff: Staff<Text>, edit tx: Tx, id: Id<Sails>) -> SailRow {
-  stock = with_availability(access.sails_for_staff(staff).read_only())
-  stocked = error.found(tx.find<Stocked>(stock, id))
+  stocked = error.found(find_for_staff(staff, edit tx, id))
   if not stocked.available { fail error.conflict(code: "sail_taken") }
   SailRow { id, sail: stocked.sail }
 }
