@@ -554,6 +554,55 @@ test "a correction to its sail stops an order from being reopened only if it spo
   })
 }
 
+test "when an order is reopened just as its sail is ordered, corrected or removed, only one succeeds" {
+  set_time_limit(5m)
+  (method, head_start) = (each("POST", "PUT", "DELETE"), each(0s, 1ms, 1s))
+  with_server(() => {
+    (buyer, rival) = open_loft()
+    _ = place(buyer, 1, 2, 50_000)
+    _ = send_step(buyer, 1, "cancel")
+    (reopened, other) = simulate(
+      only: [],
+      () => tasks.all(
+        () => send_step(admin(), 1, "reopen"),
+        () => {
+          wait(head_start)
+          if method == "POST" { return place(rival, 2, 2, 50_000) }
+          admin().call(method, "/sails/2", sail(edges(9000, 9657, 3500)))
+        },
+      ),
+    )
+    if reopened == "placed" {
+      expect outcome(other) == "sail_taken"
+    } else {
+      expect (reopened, other.status()) == match method {
+        "POST" => ("sail_taken", 201)
+        "PUT" => ("sail_changed", 200)
+        else => ("sail_gone", 204)
+      }
+    }
+
+    expect outcome(buyer.get("/orders/1"))
+      == if reopened == "placed" { "placed" } else { "cancelled" }
+  })
+}
+
+test "a retry doesn't reopen an order that has been cancelled again" {
+  with_server(() => {
+    (buyer, _) = open_loft()
+    _ = place(buyer, 1, 2, 50_000)
+    _ = send_step(buyer, 1, "cancel")
+
+    keyed = admin().with_header("idempotency-key", "k")
+    _ = simulate(only: [:lost_reply], () => keyed.post("/orders/1/reopen", ""))
+    expect send_step(keyed, 1, "reopen") == "placed"
+
+    expect send_step(buyer, 1, "cancel") == "cancelled"
+    expect send_step(keyed, 1, "reopen") == "placed"
+    expect outcome(buyer.get("/orders/1")) == "cancelled"
+  })
+}
+
 // Buyer, Rival and the admin, who have boats 1, 2 and 3.
 type Person = Int where 0 <= it <= 2
 type SailId = Int where 1 <= it <= 4

@@ -1,6 +1,6 @@
 #!/usr/bin/env python3
-"""Races orders between two copies of the built server that share a database, and then orders and
-lists the largest sails that it allows."""
+"""Races orders between two copies of the built server that share a database, and then orders,
+reopens and lists the largest sails that it allows."""
 import http.client
 import json
 import os
@@ -113,6 +113,35 @@ def check_cancelling_against_starting():
     assert call(ADMIN, "GET", f"/sails/{sail_id}")["available"] == (outcomes[0] == 200)
 
 
+def cancelled_order(customer, sail_id):
+    """Returns the request that reopens it."""
+    path = f"/orders/{call(*customer.order(sail_id))['id']}"
+    call(customer.token, "POST", f"{path}/cancel")
+    return ADMIN, "POST", f"{path}/reopen"
+
+
+def check_reopening_several_for_one_sail():
+    customer, sail_id = Customer(), add_sail()
+    outcomes = race([cancelled_order(customer, sail_id) for _ in range(6)])
+    assert Counter(outcomes) == {200: 1, "sail_taken": 5} and len(customer.placed()) == 1, outcomes
+
+    outcomes = race([cancelled_order(customer, add_sail())] * 4)
+    assert Counter(outcomes) == {200: 1, "wrong_status": 3}, outcomes
+
+
+def check_reopening_against_others():
+    customer, rival = Customer(), Customer()
+    for rival_request, if_it_is_first in [
+        (rival.order, ["sail_taken", 201]),
+        (lambda id: (ADMIN, "PUT", f"/sails/{id}", {**SAIL, "cloth_gsm": 300}), ["sail_changed", 200]),
+        (lambda id: (ADMIN, "DELETE", f"/sails/{id}"), ["sail_gone", 204]),
+    ]:
+        sail_id = add_sail()
+        outcomes = race([cancelled_order(customer, sail_id), rival_request(sail_id)])
+        assert outcomes in ([200, "sail_taken"], if_it_is_first), outcomes
+        assert (sail_id in [order["sail"]["id"] for order in customer.placed()]) == (outcomes[0] == 200)
+
+
 def check_largest_orders():
     """A full page of orders, with the longest names, the most areas and the highest prices."""
     name, highest = "\N{WATER WAVE}" * 100, 100_000_000
@@ -133,6 +162,9 @@ def check_largest_orders():
         offer = call(customer.token, "GET", f"/boats/{customer.boat_id}/matches/{sail_id}")["offer"]
         order = call(*customer.order(sail_id, offer["quote"]["total_cents"]))
         assert sail.pop("available") and (order["sail"], order["offer"]) == (sail, offer)
+
+        call(ADMIN, "POST", f"/orders/{order['id']}/cancel")
+        assert call(ADMIN, "POST", f"/orders/{order['id']}/reopen") == order
 
         last_step, status = ("collect", "collected") if at % 2 else ("cancel", "cancelled")
         for step in "start", "finish", last_step:
@@ -171,6 +203,8 @@ try:
         check_order_against_staff()
         check_order_against_collection()
         check_cancelling_against_starting()
+        check_reopening_several_for_one_sail()
+        check_reopening_against_others()
     check_largest_orders()
 finally:
     for server in servers:
