@@ -73,6 +73,18 @@ pub fn Offer.new(sail: Sail, boat: Boat, rates: Rates) -> Offer {
 // Whether the listed work, done to this sail, is allowed and leaves the edges and the fittings that
 // were offered. The sail may have been corrected since the offer was made.
 pub fn Offer.can_be_made_from(self, sail: Sail) -> Bool {
+  spec listed = @quote.alterations.map(line => line.work.value)
+  spec leaves_edges = if @cut is some(made) {
+    made.applied_to(sail) == @edges
+  } else {
+    sail.edges == @edges
+  }
+
+  claim result
+    == (leaves_edges and every job: Work {
+      if is_needed(job, sail.fittings, @fittings, @cut?.new_edge, @edges) { listed.has(job) }
+    })
+
   edges = if @cut is some(made) { made.applied_to(sail) } else { some(sail.edges) }
   needed = work_needed(sail.fittings, @fittings, @cut?.new_edge, @edges)
   edges == @edges and needed.all(job => @quote.alterations.any(line => line.work.value == job))

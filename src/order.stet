@@ -88,6 +88,25 @@ pub fn Terms.new(
 // A cancelled order doesn't hold its sail, so that may since have been sold, ordered or corrected.
 // `stocked` is none if it has left the stock.
 pub fn Terms.refusal_to_reopen(self, stocked: Stocked?) -> Refusal? {
+  // It's refused for the first reason that applies, and never without one.
+  spec promised = @offer.value
+  claim result == match stocked {
+    none => some(Refusal.sail_gone)
+    some(now) if not now.available => some(Refusal.sail_taken)
+    some(now)
+      if now.sail.cloth_gsm == promised.cloth_gsm
+        and promised.offer.value.can_be_made_from(now.sail) => none
+    else => some(Refusal.sail_changed)
+  }
+
+  // Nobody is promised a sail that's gone or held, and staff aren't sent to make a cut that isn't
+  // allowed. cut_safety.stet proves that an allowed one does no harm.
+  claim if result is none {
+    stocked is some(now)
+      and now.available
+      and if promised.offer.value.cut is some(made) { made.applied_to(now.sail) is not none }
+  }
+
   today = stocked else return :sail_gone
   if not today.available { return :sail_taken }
 
@@ -95,6 +114,24 @@ pub fn Terms.refusal_to_reopen(self, stocked: Stocked?) -> Refusal? {
   if today.sail.cloth_gsm != agreed.cloth_gsm { return :sail_changed }
   if not agreed.offer.value.can_be_made_from(today.sail) { return :sail_changed }
   none
+}
+
+// Any order can be reopened if its sail is free, and at most its name and its price have changed.
+pub proof fn is_reopened_at_any_price(
+  then: Stocked,
+  now: Stocked,
+  boat: Boat,
+  rates: Rates,
+  total: Int,
+) {
+  require now.available, now.sail.cloth_gsm == then.sail.cloth_gsm
+  require now.sail.edges == then.sail.edges, now.sail.fittings == then.sail.fittings
+  require now.sail.reinforced_areas == then.sail.reinforced_areas
+  claim every already_placed: Int {
+    if Terms(then, boat, rates, total, already_placed) returns terms {
+      terms.refusal_to_reopen(now) is none
+    }
+  }
 }
 
 pub type Step = start | finish | collect | cancel | reopen

@@ -105,6 +105,9 @@ fn take_step(
   id: Id<Orders>,
   step: Step,
 ) -> Order {
+  // No order is reopened unless its sail has passed the check.
+  claim if succeeds and step == :reopen { Terms.refusal_to_reopen returned none }
+
   before = error.found(tx.find<Order>(orders, id))
   status = order.status_after(step, access.role_of(staff), before.status)
     else fail error.conflict(code: "wrong_status")
