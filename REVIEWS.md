@@ -45,3 +45,50 @@ given, and the rates are the samples.
 8. **Staff can still make a change just after their token is ended.** A `POST /sails` that was begun
    before, and finished 2.5 s after, got 201. At 4 s it got 503.
 9. **Staff can act as any customer,** by issuing that account a token and using it.
+
+## 2027-01-08, at d03a2ca
+**No bug found.** This looked where the review above didn't.
+
+### What was tried
+- **Old data.** One database was taken through the builds at 352e9fa, c3f9fad, fa91de4 and this one.
+  Its matches and a saved reply stayed the same, an order that was cancelled before the upgrade was
+  reopened, and account 1's old token was refused. Another database was dumped and restored, with its rules.
+- **Known cuts, on other shapes.** 12,000 sails, from models to 85 m luffs, with high and low clews.
+  Each had a space and up to 32 uncuttable areas drawn around a known cut, with a little to spare.
+  Each got an offer that was at most 1% smaller than that cut leaves. On 2,600 of them, neither
+  shuffling the areas nor asking for exactly the offered fill changed the offer.
+- **Odd shapes.** Areas that are a point, a line or a bow tie, 4,000 points around the 25 mm overhang,
+  16,000 nearly flat sails, and spaces from 1 mm to 100 m.
+- **Input.** Odd numbers, methods, paths, keys and values of `ADMIN_TOKEN`. Unusual Unicode names were
+  followed into an order's copies. The largest sail was also sent as indented JSON.
+- **Stalls and hang-ups.** An order while its table was locked for 35 s, and 200 whose callers hung up
+  and then retried under the same key. Each was placed once.
+- **Callers at once.** On two servers, 150 unrelated orders at once and then each of their steps, 130
+  boats for one customer, and new rates during quotes. None got a 5xx, and the limit on boats held.
+- **A leaver who fights back.** README.md's steps 2 to 4 ended all 249 tokens of a member of staff who
+  kept adding more staff meanwhile.
+- **Size.** Matching 50,000 ordinary sails took 4.2 s and 31 MB.
+
+### For the owner to decide
+These also follow from named gaps, and have the same space, price and rates as those above.
+
+10. **A much cheaper cut can be hidden for just over 1% more sail.** An 8900/9500/3300 sail is offered
+    only with a new luff, as 11.99 m² at 81700. A new foot would leave 11.85 m² at 57445. The boat asked
+    for just 70%, and its owner can neither see nor order that cut.
+11. **A sail that's shorter on every edge can be charged a recut.** 7990/8540/2995 is offered at 57488,
+    since its clew is 8 mm low, though raising it 8 mm would bring it inside. A luff that's measured 3 mm
+    short is enough: 7998/8544/3000 is `direct` at 40000, and 7997/8544/3000 is a recut at 57499.
+12. **A cut can take off whole corner patches, and the offer doesn't say so.** Give that 7997 sail an
+    uncuttable 400 mm patch at each corner. Its cut now takes 40 cm off the foot, with the tack's and the
+    clew's patches. The quote has two new rings, and nothing to reinforce the cloth that they go in.
+13. **A reopened order hides areas that were marked since.** A recut of a 9000/9657/3500 sail is ordered
+    and cancelled. Staff add its three uncuttable corner patches, and reopen it. The cut is still clear
+    of them, but the order that staff work from shows no reinforced areas.
+14. **A customer can be held to an order that they meant to cancel.** They cancel, and correct their
+    space to 7000/7476/2625. Staff reopen and start the order for an 8000/8544/3000 sail, with no sign
+    that it no longer fits. The customer's `cancel` then gets `wrong_status`. Under their first
+    cancellation's key it gets 200 and `cancelled`, while the order stays `in_work`.
+15. **A jib is offered as a mainsail.** An 8000/8544/3000 jib with hanks is offered at 60200, with a
+    headboard and slides, to a boat that asks for those. Only its name could tell the customer.
+16. **A nearly flat sail can be further out than the 9 mm in README.md.** For a space of 10557/5625/4933,
+    a 13890/5775/8118 sail gets a new leech that leaves its real clew 14 mm outside. No real sail is so thin.
