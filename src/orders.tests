@@ -6,7 +6,9 @@ import server/scenarios { Reply, TestClient, anonymous, kill, start, wait }
 import server/test_db
 import ./database
 import ./main
-import ./scenes { add_customer, add_staff, admin, boat, edges, is_saved, sail, with_server }
+import ./scenes {
+  add_customer, add_staff, admin, boat, edges, is_saved, of_type, sail, with_server,
+}
 
 with scenarios
 
@@ -600,6 +602,43 @@ test "a retry doesn't reopen an order that has been cancelled again" {
     expect send_step(buyer, 1, "cancel") == "cancelled"
     expect send_step(keyed, 1, "reopen") == "placed"
     expect outcome(buyer.get("/orders/1")) == "cancelled"
+  })
+}
+
+fn boat_with_headboard(more: Str = "") -> Text {
+  boat(more: `, "fittings": {"head": "headboard", "luff": "slides"}` + more)
+}
+
+// Returns Buyer, who has boat 1.
+fn open_empty_loft() -> TestClient {
+  buyer = add_customer("Buyer")
+  _ = buyer.post("/boats", boat_with_headboard())
+  buyer
+}
+
+test "a jib is neither offered nor sold as a mainsail, unless it or the boat gives no type" {
+  with_server(() => {
+    (buyer, rival) = (open_empty_loft(), add_customer("Rival"))
+    hanked = sail().replace("headboard", "ring").replace("slides", "hanks")
+    for body in [of_type("main", sail()), of_type("jib", hanked), hanked] {
+      expect admin().post("/sails", body).status() == 201
+    }
+
+    expect matching_sails(buyer, 1) == [1, 2, 3]
+    expect ints_in(buyer.get("/boats/1/matches"), "quote.total_cents") == [40_000, 60_200, 60_200]
+
+    expect buyer.put("/boats/1", of_type("main", boat_with_headboard())).status() == 200
+    expect matching_sails(buyer, 1) == [1, 3]
+    expect buyer.get("/boats/1/matches/2").body == `{"matches":false,"reason":"wrong_type"}`
+    expect outcome(place(buyer, 1, 2, 60_200)) == "no_match"
+
+    _ = buyer.put("/boats/1", of_type("main", boat_with_headboard(`, "min_cloth_gsm": 300`)))
+    expect buyer.get("/boats/1/matches/2").text_at("reason") == "wrong_type"
+    expect buyer.get("/boats/1/matches/1").text_at("reason") == "cloth_too_light"
+
+    _ = rival.post("/boats", boat_with_headboard())
+    expect place(rival, 2, 2, 60_200).text_at("sail.sail_type") == "jib"
+    expect buyer.get("/boats/1/matches/2").text_at("reason") == "taken"
   })
 }
 

@@ -58,6 +58,11 @@ pub fn boat(space: Str = edges(8000, 8544, 3000), more: Str = "", name: Str = "P
   "\{\"name\": \"{name}\", \"space\": {space}{more}}"
 }
 
+// Adds a type to a sail's or a boat's body.
+pub fn of_type(sail_type: Str, body: Str) -> Text {
+  "\{\"sail_type\": {json.quote(sail_type)}, {body.trim_prefix("\{")}"
+}
+
 pub fn new_order(boat_id: Int, sail_id: Int, total: Int) -> Text {
   json.object().int("boat_id", boat_id).int("sail_id", sail_id).int("total_cents", total).finish()
 }
