@@ -28,7 +28,7 @@
 ## Other rules
 - Lengths are whole millimetres, from 1 mm to 100 m. Edges that lie flat, such as 3, 5 and 8 m, aren't
   a triangle. A boat's space has to be one too.
-- Edges are straight: roach and luff curve aren't recorded. Nor is whether a sail is a main or a jib.
+- Edges are straight: roach and luff curve aren't recorded.
 - A sail is neither raised nor turned. Its tack is at the space's tack, and its luff along the
   space's luff.
 - Each boat gives the least share of its space that a sail must fill, which is 70% by default.

@@ -1,7 +1,7 @@
 // What a customer enters about a boat.
 import json { Json }
 import sql { Row }
-import ./sail { ClothWeight, CornerFitting, EdgeFitting, Fittings, Name }
+import ./sail { ClothWeight, CornerFitting, EdgeFitting, Fittings, Name, SailType }
 import ./shape { Edges }
 
 pub type Percent = Int where 1 <= it <= 100
@@ -29,6 +29,7 @@ pub fn NeededFittings.or_else(self, present: Fittings) -> Fittings {
 // `space` is the triangle that the sail has to stay inside.
 pub data Boat is Json, Row {
   name: Name,
+  sail_type: SailType? = none,
   space: Edges,
   min_fill_percent: Percent = 70,
   min_cloth_gsm: ClothWeight = 1,

@@ -47,9 +47,9 @@ fn add_boat(user: SignedIn<Text>, edit tx: Tx, new: Boat) -> Created<BoatView> {
   (space, fittings) = (new.space, new.fittings)
   added = tx.execute_one<SavedBoat>("""
     insert into {boats}
-      (name, luff_mm, leech_mm, foot_mm, min_fill_percent, min_cloth_gsm, max_cloth_gsm,
+      (name, sail_type, luff_mm, leech_mm, foot_mm, min_fill_percent, min_cloth_gsm, max_cloth_gsm,
         head, tack, clew, luff, foot)
-    values ({new.name}, {space.luff_mm}, {space.leech_mm}, {space.foot_mm},
+    values ({new.name}, {new.sail_type}, {space.luff_mm}, {space.leech_mm}, {space.foot_mm},
       {new.min_fill_percent}, {new.min_cloth_gsm}, {new.max_cloth_gsm},
       {fittings.head}, {fittings.tack}, {fittings.clew}, {fittings.luff}, {fittings.foot})
     returning *

@@ -131,5 +131,8 @@ pub Migrations is db.Schema {
         """,
     ),
     db_rules.on_delete("order_is_never_removed", "sail_order", "false"),
+    // An older build would ignore these types, so it mustn't start.
+    db.step("add_sail_type", "alter table sail add column sail_type text").block_rollback(),
+    db.step("add_boat_sail_type", "alter table boat add column sail_type text").block_rollback(),
   ]
 }

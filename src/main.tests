@@ -9,8 +9,8 @@ import server/scenarios { Reply, TestClient, anonymous, as_user, kill, start, wa
 import server/test_db
 import server/two_worlds
 import ./scenes {
-  account, add_account, add_customer, add_staff, admin, boat, edges, is_saved, new_order, sail,
-  uncuttable, with_server, with_token,
+  account, add_account, add_customer, add_staff, admin, boat, edges, is_saved, new_order, of_type,
+  sail, uncuttable, with_server, with_token,
 }
 
 with scenarios
@@ -584,6 +584,23 @@ test "a customer enters, corrects and removes a boat" {
     expect ann.get(path).json_at("fittings") == "\{}"
 
     expect ann.delete(path).status() == 204 and ann.get(path).status() == 404
+  })
+}
+
+test "a sail or a boat may give a type, which is shown only while it does" {
+  (path, body) = each(("/sails", sail()), ("/boats", boat()))
+  with_server(() => {
+    expect admin().post(path, of_type("spinnaker", body)).status() == 400
+    expect admin().post(path, of_type("jib", body)).text_at("sail_type") == "jib"
+    expect not admin().post(path, body).contains("sail_type")
+
+    expect admin().put("{path}/2", of_type("spinnaker", body)).status() == 400
+    expect admin().put("{path}/2", of_type("main", body)).text_at("sail_type") == "main"
+    expect admin().put("{path}/1", body).status() == 200
+
+    listed = admin().get(path)
+    expect not listed.json_at("items.0").contains("sail_type")
+    expect listed.text_at("items.1.sail_type") == "main"
   })
 }
 

@@ -10,6 +10,10 @@ pub type Price = Int where 0 <= it <= 100_000_000
 // In grams per square metre.
 pub type ClothWeight = Int where 1 <= it <= 2000
 
+pub type SailType = main | jib
+pub SailType is Json
+pub SailType is Row
+
 pub type CornerFitting = ring | webbing_loop | headboard
 pub CornerFitting is Json
 pub CornerFitting is Row
@@ -63,6 +67,7 @@ pub type ReinforcedAreas = List<ReinforcedArea> where it.size <= 32
 
 pub data Sail is Json, Row {
   name: Name,
+  sail_type: SailType? = none,
   price_cents: Price,
   cloth_gsm: ClothWeight,
   edges: Edges,

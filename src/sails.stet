@@ -72,9 +72,9 @@ fn add_sail(staff: Staff<Text>, edit tx: Tx, sent: NewSail) -> Created<StockView
   (edges, fittings) = (new.edges, new.fittings)
   added = tx.execute_one<Stocked>("""
     insert into {access.sails_for_staff(staff)}
-      (name, price_cents, cloth_gsm, luff_mm, leech_mm, foot_mm,
+      (name, sail_type, price_cents, cloth_gsm, luff_mm, leech_mm, foot_mm,
         head, tack, clew, luff, foot, reinforced_areas)
-    values ({new.name}, {new.price_cents}, {new.cloth_gsm},
+    values ({new.name}, {new.sail_type}, {new.price_cents}, {new.cloth_gsm},
       {edges.luff_mm}, {edges.leech_mm}, {edges.foot_mm},
       {fittings.head}, {fittings.tack}, {fittings.clew}, {fittings.luff}, {fittings.foot},
       {new.reinforced_areas})
