@@ -32,6 +32,11 @@ pub fn Offer.new(sail: Sail, boat: Boat, rates: Rates) -> Offer {
   claim if succeeds { quote.is_at_rates(result.quote, rates) }
   claim if succeeds and result.cut is some(made) { made.applied_to(sail) == result.edges }
 
+  // Nobody is offered a jib for a mainsail, or a mainsail for a jib.
+  claim if succeeds and sail.sail_type is some(recorded) and boat.sail_type is some(wanted) {
+    recorded == wanted
+  }
+
   // A sail that fits as it is always gets an offer, and is never cut.
   claim if boat.min_cloth_gsm <= sail.cloth_gsm <= boat.max_cloth_gsm and suits(sail.edges, boat) {
     succeeds and result.cut is none
