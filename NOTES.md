@@ -24,6 +24,7 @@
 12. Only its customer and staff can see or change an order.
 13. Only staff can reopen an order.
 14. A reopened order is the same order, at the total that its customer agreed to.
+15. I'm never offered a sail that's recorded as the other type from my boat's.
 
 ## Other rules
 - Lengths are whole millimetres, from 1 mm to 100 m. Edges that lie flat, such as 3, 5 and 8 m, aren't
@@ -38,8 +39,9 @@
 - A cut has to leave a triangle, so it keeps one corner and replaces the opposite edge.
 - A cut keeps 5 mm from an uncuttable area, with nothing for the hem. A very tight cut may be missed,
   so long as README.md gives that limit.
-- If several reasons for no match apply, the cloth's weight is given first, and then `too_small`,
-  which is about the uncut sail. One that would be too small only once it's cut gets `no_cut_fits`.
+- If several reasons for no match apply, `taken` is given first, then `wrong_type`, the cloth's weight
+  and `too_small`, which is about the uncut sail. One that would be too small only once it's cut gets
+  `no_cut_fits`.
 - A sail that fits uncut is never offered with a cut.
 - A cut's two ends need new corner fittings, even if it starts at an old corner. A new luff or foot
   needs its fitting again. Each is like the old one, unless the boat asks for another.

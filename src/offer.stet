@@ -21,7 +21,7 @@ pub data Offer is Json {
 }
 
 // `taken` is for a sail that an order holds, which `Offer.new` doesn't know about.
-pub type Mismatch = taken | cloth_too_light | cloth_too_heavy | too_small | no_cut_fits
+pub type Mismatch = taken | wrong_type | cloth_too_light | cloth_too_heavy | too_small | no_cut_fits
 pub Mismatch is Json
 
 pub fn Offer.new(sail: Sail, boat: Boat, rates: Rates) -> Offer {
@@ -37,10 +37,12 @@ pub fn Offer.new(sail: Sail, boat: Boat, rates: Rates) -> Offer {
     recorded == wanted
   }
 
+  spec is_type_right =
+    sail.sail_type is none or boat.sail_type is none or sail.sail_type == boat.sail_type
+  spec is_wanted = is_type_right and boat.min_cloth_gsm <= sail.cloth_gsm <= boat.max_cloth_gsm
+
   // A sail that fits as it is always gets an offer, and is never cut.
-  claim if boat.min_cloth_gsm <= sail.cloth_gsm <= boat.max_cloth_gsm and suits(sail.edges, boat) {
-    succeeds and result.cut is none
-  }
+  claim if is_wanted and suits(sail.edges, boat) { succeeds and result.cut is none }
 
   // Of the cuts that the search finds, it's the cheapest that leaves nearly the most sail.
   claim if succeeds and result.cut is not none {
@@ -48,14 +50,14 @@ pub fn Offer.new(sail: Sail, boat: Boat, rates: Rates) -> Offer {
   }
 
   // The reason for no match is true. For `no_cut_fits` that's as far as the search can tell.
-  spec is_cloth_right = boat.min_cloth_gsm <= sail.cloth_gsm <= boat.max_cloth_gsm
   spec is_large_enough = shape.fills(sail.edges.shape(), boat.space.shape(), boat.min_fill_percent)
   claim never (fails Mismatch.taken)
-  claim (fails Mismatch.cloth_too_light) == (sail.cloth_gsm < boat.min_cloth_gsm)
-  claim (fails Mismatch.cloth_too_heavy) == (sail.cloth_gsm > boat.max_cloth_gsm)
-  claim (fails Mismatch.too_small) == (is_cloth_right and not is_large_enough)
+  claim (fails Mismatch.wrong_type) == not is_type_right
+  claim (fails Mismatch.cloth_too_light) == (is_type_right and sail.cloth_gsm < boat.min_cloth_gsm)
+  claim (fails Mismatch.cloth_too_heavy) == (is_type_right and sail.cloth_gsm > boat.max_cloth_gsm)
+  claim (fails Mismatch.too_small) == (is_wanted and not is_large_enough)
   claim (fails Mismatch.no_cut_fits)
-    == (is_cloth_right
+    == (is_wanted
       and is_large_enough
       and not sail.edges.shape().fits_in(boat.space.shape())
       and every edge: Edge { not has_recut(edge, sail, boat) })
@@ -64,6 +66,10 @@ pub fn Offer.new(sail: Sail, boat: Boat, rates: Rates) -> Offer {
   // customer entered is never turned down for want of a cut.
   claim every made: Cut {
     if made.applied_to(sail) == boat.space { never (fails Mismatch.no_cut_fits) }
+  }
+
+  if sail.sail_type is some(recorded) and boat.sail_type is some(wanted) and recorded != wanted {
+    fail Mismatch.wrong_type
   }
 
   if sail.cloth_gsm < boat.min_cloth_gsm { fail Mismatch.cloth_too_light }

@@ -1,4 +1,5 @@
 import ./boat { NeededFittings }
+import ./sail { SailType }
 import ./samples { mainsail, patch, sample_rates, sloop, triangle }
 
 fn offer_for(edges: Edges, boat: Boat = sloop()) -> Offer {
@@ -22,6 +23,18 @@ test "only the fittings that the boat needs and the sail lacks are replaced" {
     :edge_fitting(EdgeWork { edge: :luff, fitting: :hanks, length_mm: 7600 }),
   ]
   expect offer.quote.total_cents == 40_000 + 3500 + 9120
+}
+
+test "a sail's type changes nothing unless the boat gives the other" {
+  types: List<SailType?> = [none, :main, :jib]
+  (recorded, wanted) = (each(types), each(types))
+  sail = Sail { ..mainsail(sloop().space), sail_type: recorded }
+  boat = Boat { ..sloop(), sail_type: wanted }
+  if (recorded, wanted) is (some(:main), some(:jib)) | (some(:jib), some(:main)) {
+    expect Offer(sail, boat, sample_rates) fails :wrong_type
+  } else {
+    expect Offer(sail, boat, sample_rates) == offer_for(sloop().space)
+  }
 }
 
 test "the cloth's weight has to be in the boat's range, which includes its ends" {
