@@ -642,6 +642,53 @@ test "a jib is neither offered nor sold as a mainsail, unless it or the boat giv
   })
 }
 
+// Orders sail 1 for boat 1, with more of the offer than its total.
+fn place_as_seen(customer: TestClient, total: Int, fields: [(Str, Str)]) -> Text {
+  more = fields.map(((name, value)) => ", \"{name}\": {value}").join("")
+  outcome(customer.post("/orders", scenes.new_order(1, 1, total).replace("}", "{more}}")))
+}
+
+test "a sail that's corrected after it was shown isn't sold as it was, even at the same total" {
+  with_server(() => {
+    buyer = open_empty_loft()
+    _ = admin().post("/sails", sail())
+    shown = buyer.get("/boats/1/matches/1")
+    (lengths, fittings) = (shown.json_at("offer.edges"), shown.json_at("offer.fittings"))
+    seen: List<(Str, Str)> = [("edges", lengths), ("cloth_gsm", "280"), ("fittings", fittings)]
+
+    for corrected in [
+      sail(edges(6800, 7262, 2550)),
+      sail().replace("280", "150"),
+      sail().replace(`"tack": "ring"`, `"tack": "webbing_loop"`),
+    ] {
+      expect admin().put("/sails/1", corrected).status() == 200
+      expect buyer.get("/boats/1/matches/1").int_at("offer.quote.total_cents") == 40_000
+      expect place_as_seen(buyer, 40_000, seen) == "quote_changed"
+      expect listed_orders(admin()).is_empty() and stock(buyer) == [(1, true)]
+    }
+
+    _ = admin().put("/sails/1", sail().replace("Dacron main", "Old main"))
+    expect place_as_seen(buyer, 40_000, seen) == "placed"
+  })
+}
+
+test "an order's edges are the finished sail's, and it sends each part whole or not at all" {
+  with_server(() => {
+    buyer = open_empty_loft()
+    _ = admin().post("/sails", sail(edges(9000, 9657, 3500)))
+    expect place_as_seen(buyer, 71_316, [("edges", edges(9000, 9657, 3500))]) == "quote_changed"
+    expect place_as_seen(buyer, 71_316, [("cloth_gsm", "0")]) == "quote_changed"
+
+    expect place_as_seen(buyer, 71_316, [("edges", `{"luff_mm": 8000}`)]) == "400"
+    expect place_as_seen(buyer, 71_316, [("edges", edges(8000, 5000, 3000))]) == "400"
+    expect place_as_seen(buyer, 71_316, [("fittings", `{"luff": "slides"}`)]) == "400"
+
+    expect place_as_seen(buyer, 71_316, [("edges", edges(8000, 8544, 3000))]) == "placed"
+    expect send_step(buyer, 1, "cancel") == "cancelled"
+    expect place_as_seen(buyer, 71_316, []) == "placed"
+  })
+}
+
 // Buyer, Rival and the admin, who have boats 1, 2 and 3.
 type Person = Int where 0 <= it <= 2
 type SailId = Int where 1 <= it <= 4
