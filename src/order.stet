@@ -7,8 +7,9 @@ import ./boat { Boat }
 import ./matches { Match }
 import ./offer { Kind, Mismatch, Offer }
 import ./quote { Rates }
-import ./sail { Name }
+import ./sail { Fittings, Name }
 import ./sails { SailView, Stocked }
+import ./shape { Edges }
 
 const max_placed_per_customer = 5
 
@@ -25,6 +26,9 @@ pub table Refusal | code: error.Sentence {
   sail_changed    | "sail_changed"
 }
 
+// The offer as its customer saw it. A part that they leave out isn't compared.
+pub data Seen is Json { total_cents: Int, edges: Edges?, cloth_gsm: Int?, fittings: Fittings? }
+
 // What was agreed. These are copies, since the boat and the rates may change, and the sail may go.
 pub type Terms {
   pub readonly boat_name: Name,
@@ -39,7 +43,7 @@ pub fn Terms.new(
   stocked: Stocked,
   boat: Boat,
   rates: Rates,
-  total_cents: Int,
+  seen: Seen,
   already_placed: Int,
 ) -> Terms {
   // It's the true offer for this boat and this sail, at the total that the customer sent.
@@ -48,7 +52,7 @@ pub fn Terms.new(
   }
 
   claim if succeeds {
-    result.offer.value.offer.value.quote.total_cents == total_cents
+    result.offer.value.offer.value.quote.total_cents == seen.total_cents
   }
 
   claim if succeeds {
@@ -57,13 +61,21 @@ pub fn Terms.new(
       and result.sail.value.sail.value == stocked.sail
   }
 
+  // Nobody is sold a sail that differs from what their order sent.
+  claim if succeeds {
+    sold = result.offer.value.offer.value
+    (seen.edges is none or seen.edges == sold.edges)
+      and (seen.cloth_gsm is none or seen.cloth_gsm == Int(stocked.sail.cloth_gsm))
+      and (seen.fittings is none or seen.fittings == sold.fittings)
+  }
+
   // Whatever total they send, nobody gets a sail for less than its owner asked.
-  claim if succeeds { total_cents >= stocked.sail.price_cents }
+  claim if succeeds { seen.total_cents >= stocked.sail.price_cents }
 
   // It's refused for the first reason that applies, and never without one.
   spec has_offer = Offer(stocked.sail, boat, rates) returns _
   spec is_at_quote =
-    Offer(stocked.sail, boat, rates) returns made and made.quote.total_cents == total_cents
+    Offer(stocked.sail, boat, rates) returns made and made.quote.total_cents == seen.total_cents
   claim (fails Refusal.sail_taken) == not stocked.available
   claim (fails Refusal.no_match) == (stocked.available and not has_offer)
   claim (fails Refusal.quote_changed) == (stocked.available and has_offer and not is_at_quote)
@@ -75,7 +87,7 @@ pub fn Terms.new(
     fail if reason is :taken { Refusal.sail_taken } else { Refusal.no_match }
   }
 
-  if found.offer.value.quote.total_cents != total_cents { fail Refusal.quote_changed }
+  if found.offer.value.quote.total_cents != seen.total_cents { fail Refusal.quote_changed }
   if already_placed >= max_placed_per_customer { fail Refusal.too_many_orders }
 
   spec lines = found.offer.value.quote.alterations
@@ -122,13 +134,13 @@ pub proof fn is_reopened_at_any_price(
   now: Stocked,
   boat: Boat,
   rates: Rates,
-  total: Int,
+  seen: Seen,
 ) {
   require now.available, now.sail.cloth_gsm == then.sail.cloth_gsm
   require now.sail.edges == then.sail.edges, now.sail.fittings == then.sail.fittings
   require now.sail.reinforced_areas == then.sail.reinforced_areas
   claim every already_placed: Int {
-    if Terms(then, boat, rates, total, already_placed) returns terms {
+    if Terms(then, boat, rates, seen, already_placed) returns terms {
       terms.refusal_to_reopen(now) is none
     }
   }

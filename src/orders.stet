@@ -11,7 +11,7 @@ import server/row_ids { Id }
 import server/verbs { Verbs }
 import ./access { Boats, Orders, Sails }
 import ./boats { SavedBoat }
-import ./order { Refusal, Status, Step, Terms }
+import ./order { Refusal, Seen, Status, Step, Terms }
 import ./quote { Rates }
 import ./sails { Stocked }
 
@@ -50,7 +50,7 @@ fn show_order(user: MaybeStaff<Text>, id: Id<Orders>) -> Order {
   error.found(db.find<Order>(access.orders(user), id))
 }
 
-data NewOrder is Json { boat_id: Id<Boats>, sail_id: Id<Sails>, total_cents: Int }
+data NewOrder is Json { boat_id: Id<Boats>, sail_id: Id<Sails>, seen: format.Flat<Seen> }
 
 // Everything is read through `tx`, so that it's all still true when the order is saved.
 fn place_order(user: SignedIn<Text>, edit tx: Tx, new: NewOrder) -> Created<Order> {
@@ -63,7 +63,7 @@ fn place_order(user: SignedIn<Text>, edit tx: Tx, new: NewOrder) -> Created<Orde
     stocked,
     boat,
     rates,
-    new.total_cents,
+    new.seen.value,
     already_placed: placed,
   ) catch Refusal(reason) {
     fail error.conflict(code: reason.code)
