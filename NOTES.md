@@ -24,7 +24,8 @@
 12. Only its customer and staff can see or change an order.
 13. Only staff can reopen an order.
 14. A reopened order is the same order, at the total that its customer agreed to.
-15. I'm never offered a sail that's recorded as the other type from my boat's.
+15. I'm never offered a sail that's recorded as the other type from my boat's, nor sold one that differs
+    from what my order sent.
 
 ## Other rules
 - Lengths are whole millimetres, from 1 mm to 100 m. Edges that lie flat, such as 3, 5 and 8 m, aren't
@@ -57,9 +58,10 @@
 - A new database starts with sample rates, which staff should replace.
 - A quote is worked out afresh from today's stock and rates. It isn't saved and reserves nothing
   until it's ordered. Staff delete a sail that's sold without an order.
-- An order's `total_cents` may be any whole number, so a negative one gets `quote_changed`. Only the
-  total is compared: if the sail or the boat has changed and the total hasn't, the order has today's
-  offer.
+- An order's `total_cents` and `cloth_gsm` may be any whole number, so a negative one gets
+  `quote_changed`. `edges` that no sail could have get 400, and a null counts as left out.
+- Only what an order sends is compared. If anything else about the sail or the boat has changed, the
+  order has today's offer.
 - Staff may order for their own boats. The limit of five `placed` orders counts just their own, and
   they cancel those as they would anyone's.
 - An order or a step that's repeated under its `idempotency-key` gets the first reply, with the status

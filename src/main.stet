@@ -23,8 +23,9 @@
 //   change of a token calls `access.refuse_if_locked_out`, and main.tests races the two.
 // - A sail is promised or sold twice. The index `sail_is_promised_once` refuses that, and
 //   test/two_copies.py races orders between two servers.
-// - An order isn't the true offer, or isn't at the total that its customer sent. Those are claims
-//   on `order.Terms.new`, whose inputs are read in the transaction that saves the order.
+// - An order isn't the true offer, or differs from the total, edges, cloth weight or fittings that
+//   its customer sent. Those are claims on `order.Terms.new`, whose inputs are read in the
+//   transaction that saves the order.
 // - An order changes in more than its status or is removed, or a held sail is corrected or removed.
 //   database.stet has a rule against each.
 // - A sail that may have been altered goes back on offer. That's a claim in order.stet.

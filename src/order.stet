@@ -29,6 +29,14 @@ pub table Refusal | code: error.Sentence {
 // The offer as its customer saw it. A part that they leave out isn't compared.
 pub data Seen is Json { total_cents: Int, edges: Edges?, cloth_gsm: Int?, fittings: Fittings? }
 
+fn Seen.differs_from(self, today: Match) -> Bool {
+  offered = today.offer.value
+  @total_cents != offered.quote.total_cents
+    or @edges is some(edges) and edges != offered.edges
+    or @cloth_gsm is some(cloth_gsm) and cloth_gsm != today.cloth_gsm
+    or @fittings is some(fittings) and fittings != offered.fittings
+}
+
 // What was agreed. These are copies, since the boat and the rates may change, and the sail may go.
 pub type Terms {
   pub readonly boat_name: Name,
@@ -62,20 +70,16 @@ pub fn Terms.new(
   }
 
   // Nobody is sold a sail that differs from what their order sent.
-  claim if succeeds {
-    sold = result.offer.value.offer.value
-    (seen.edges is none or seen.edges == sold.edges)
-      and (seen.cloth_gsm is none or seen.cloth_gsm == Int(stocked.sail.cloth_gsm))
-      and (seen.fittings is none or seen.fittings == sold.fittings)
-  }
+  claim if succeeds { is_as_seen(result.offer.value.offer.value, stocked.sail.cloth_gsm, seen) }
 
   // Whatever total they send, nobody gets a sail for less than its owner asked.
   claim if succeeds { seen.total_cents >= stocked.sail.price_cents }
 
   // It's refused for the first reason that applies, and never without one.
   spec has_offer = Offer(stocked.sail, boat, rates) returns _
-  spec is_at_quote =
-    Offer(stocked.sail, boat, rates) returns made and made.quote.total_cents == seen.total_cents
+  spec is_at_quote = Offer(stocked.sail, boat, rates) returns made
+    and made.quote.total_cents == seen.total_cents
+    and is_as_seen(made, stocked.sail.cloth_gsm, seen)
   claim (fails Refusal.sail_taken) == not stocked.available
   claim (fails Refusal.no_match) == (stocked.available and not has_offer)
   claim (fails Refusal.quote_changed) == (stocked.available and has_offer and not is_at_quote)
@@ -87,7 +91,7 @@ pub fn Terms.new(
     fail if reason is :taken { Refusal.sail_taken } else { Refusal.no_match }
   }
 
-  if found.offer.value.quote.total_cents != seen.total_cents { fail Refusal.quote_changed }
+  if seen.differs_from(found) { fail Refusal.quote_changed }
   if already_placed >= max_placed_per_customer { fail Refusal.too_many_orders }
 
   spec lines = found.offer.value.quote.alterations
@@ -95,6 +99,12 @@ pub fn Terms.new(
   prove lines.sum(line => line.cost_cents) >= 0
 
   Terms { boat_name: boat.name, sail: json.AsText(stocked.sail_view()), offer: json.AsText(found) }
+}
+
+spec fn is_as_seen(sold: Offer, cloth_gsm: Int, seen: Seen) -> Bool {
+  sold.edges == (seen.edges else sold.edges)
+    and cloth_gsm == (seen.cloth_gsm else cloth_gsm)
+    and sold.fittings == (seen.fittings else sold.fittings)
 }
 
 // A cancelled order doesn't hold its sail, so that may since have been sold, ordered or corrected.
