@@ -689,6 +689,65 @@ test "an order's edges are the finished sail's, and it sends each part whole or 
   })
 }
 
+fn tack_patch() -> Text { scenes.uncuttable([(0, 0), (400, 0), (0, 400)]) }
+
+// Of the offer in an order, or in the reply about one sail.
+fn raised_mm(reply: Reply) -> Int? {
+  if reply.contains("raised_mm") { reply.int_at("offer.raised_mm") } else { none }
+}
+
+fn record_and_match(customer: TestClient, body: Str) -> Reply {
+  customer.get("/boats/1/matches/{admin().post("/sails", body).int_at("id")}")
+}
+
+test "a sail that hangs a little low is raised by the least that will do, at no charge" {
+  with_server(() => {
+    buyer = open_empty_loft()
+    cases: List<(Text, Int?)> = [
+      (edges(7800, 8330, 2900), 7),
+      (edges(7997, 8544, 3000), 1),
+      (edges(7990, 8540, 2995), 6),
+      (edges(7998, 8544, 3000), none),
+      (edges(7800, 8417, 2901), 100),
+      (edges(7994, 8511, 2900), 6),  // Its head is then at the space's.
+    ]
+    for (lengths, least) in cases {
+      for areas in [tack_patch(), ""] {
+        found = record_and_match(buyer, sail(lengths, areas: areas))
+        expect found.text_at("offer.kind") == "direct" and raised_mm(found) == least
+        expect found.json_at("offer.edges") == lengths and not found.body.contains(`"cut"`)
+        expect found.int_at("offer.quote.total_cents") == 40_000
+      }
+    }
+
+    expect buyer.get("/boats/1/matches/1").int_at("offer.fill_percent") == 94
+  })
+}
+
+test "a sail is still recut if it would have to go up over 100 mm, or past the space's head" {
+  (lengths, total) = each((edges(7800, 8418, 2902), 57_293), (edges(7995, 8512, 2900), 57_346))
+  with_server(() => {
+    found = record_and_match(open_empty_loft(), sail(lengths))
+    expect found.text_at("offer.cut.new_edge") == "foot" and raised_mm(found) is none
+    expect found.int_at("offer.quote.total_cents") == total
+  })
+}
+
+test "a raised sail may need new fittings, and its order keeps how far it's raised" {
+  with_server(() => {
+    buyer = open_empty_loft()
+    found = record_and_match(buyer, sail(edges(7990, 8540, 2995)).replace("slides", "bolt_rope"))
+    expect found.text_at("offer.kind") == "new_fittings" and raised_mm(found) == 6
+
+    expect outcome(place(buyer, 1, 1, 51_186)) == "placed"
+    expect send_step(buyer, 1, "cancel") == "cancelled"
+    expect send_step(admin(), 1, "reopen") == "placed"
+    kill()
+    start([])
+    expect buyer.get("/orders/1").json_at("offer") == found.json_at("offer")
+  })
+}
+
 // Buyer, Rival and the admin, who have boats 1, 2 and 3.
 type Person = Int where 0 <= it <= 2
 type SailId = Int where 1 <= it <= 4
