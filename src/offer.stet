@@ -5,7 +5,7 @@ import ./cut { Cut }
 import ./quote { CornerWork, CutWork, EdgeWork, Quote, Rates, Work }
 import ./sail { Fittings, Sail }
 import ./search
-import ./shape { Corner, Edge, Edges, SquareMetres }
+import ./shape { Corner, Edge, Edges, Raise, SquareMetres }
 
 pub type Kind = direct | new_fittings | recut
 
@@ -40,9 +40,14 @@ pub fn Offer.new(sail: Sail, boat: Boat, rates: Rates) -> Offer {
   spec is_type_right =
     sail.sail_type is none or boat.sail_type is none or sail.sail_type == boat.sail_type
   spec is_wanted = is_type_right and boat.min_cloth_gsm <= sail.cloth_gsm <= boat.max_cloth_gsm
+  spec is_large_enough = shape.fills(sail.edges.shape(), boat.space.shape(), boat.min_fill_percent)
 
-  // A sail that fits as it is always gets an offer, and is never cut.
-  claim if is_wanted and suits(sail.edges, boat) { succeeds and result.cut is none }
+  // A sail that fits uncut, raised or not, always gets an offer, and is never cut.
+  claim every mm: Raise {
+    if is_wanted and is_large_enough and fits(sail.edges, mm, boat) {
+      succeeds and result.cut is none
+    }
+  }
 
   // Of the cuts that the search finds, it's the cheapest that leaves nearly the most sail.
   claim if succeeds and result.cut is not none {
@@ -50,7 +55,6 @@ pub fn Offer.new(sail: Sail, boat: Boat, rates: Rates) -> Offer {
   }
 
   // The reason for no match is true. For `no_cut_fits` that's as far as the search can tell.
-  spec is_large_enough = shape.fills(sail.edges.shape(), boat.space.shape(), boat.min_fill_percent)
   claim never (fails Mismatch.taken)
   claim (fails Mismatch.wrong_type) == not is_type_right
   claim (fails Mismatch.cloth_too_light) == (is_type_right and sail.cloth_gsm < boat.min_cloth_gsm)
@@ -134,6 +138,10 @@ fn suits(edges: Edges, boat: Boat) -> Bool {
   claim result == (sail.fits_in(room) and shape.fills(sail, room, boat.min_fill_percent))
 
   edges.shape().fits_in(boat.space.shape()) and fills_enough(edges, boat)
+}
+
+spec fn fits(edges: Edges, raised_mm: Raise, boat: Boat) -> Bool {
+  edges.shape().raised_by(raised_mm).fits_in(boat.space.shape())
 }
 
 fn fills_enough(edges: Edges, boat: Boat) -> Bool {

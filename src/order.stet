@@ -70,7 +70,9 @@ pub fn Terms.new(
   }
 
   // Nobody is sold a sail that differs from what their order sent.
-  claim if succeeds { is_as_seen(result.offer.value.offer.value, stocked.sail.cloth_gsm, seen) }
+  claim if succeeds {
+    is_as_seen(result.offer.value.offer.value, stocked.sail.cloth_gsm, seen)
+  }
 
   // Whatever total they send, nobody gets a sail for less than its owner asked.
   claim if succeeds { seen.total_cents >= stocked.sail.price_cents }

@@ -204,10 +204,27 @@ pub spec fn fills(sail: Shape, space: Shape, percent: Int) -> Bool {
   100 * twice_area_of(sail) >= percent * twice_area_of(space)
 }
 
+// A longer lashing at the tack takes a sail this far up the space's luff.
+const max_raise_mm = 100
+
+pub type Raise = Int where 0 <= it <= max_raise_mm
+
+pub fn Shape.raised_by(self, mm: Raise) -> Shape {
+  // The claims about a fit call this too, so a slip in it wouldn't show there.
+  claim every corner: Corner {
+    result.corner(corner).x_mm == @corner(corner).x_mm
+      and result.corner(corner).y_mm == @corner(corner).y_mm + mm
+  }
+
+  Shape { tack: @tack.raised_by(mm), head: @head.raised_by(mm), clew: @clew.raised_by(mm) }
+}
+
+fn Point.raised_by(self, mm: Raise) -> Point { Point { ..self, y_mm: @y_mm + mm } }
+
 // Both clews were rounded to a millimetre, which mustn't turn away a sail that fits exactly.
 pub const fit_slack_mm = 2
 
-// The sail is hoisted with its tack at the space's tack, and its luff along the space's luff.
+// The sail's luff is along the space's, with its tack at the space's tack unless it's been raised.
 pub fn Shape.fits_in(self, space: Shape) -> Bool {
   claim if result { is_inside(self, space, 2) }
   claim if result {
