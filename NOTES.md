@@ -11,7 +11,8 @@
 2. A cut never crosses an area that's marked as uncuttable.
 3. A sail whose edges can't form a triangle is refused.
 4. Each quote equals the sail's price plus its listed alterations.
-5. A sail that's offered for my boat fits it, once the listed work is done.
+5. A sail that's offered for my boat fits it, once the listed work is done and it's raised as its offer
+   says. One that fits uncut, raised or not, is never offered with a cut.
 6. Only staff change the stock and the prices, and no other customer sees or changes my boats.
 7. Only the current `ADMIN_TOKEN` signs in as account 1.
 8. Every account that can sign in is shown as able to, with its true role, on a list that only staff
@@ -31,19 +32,19 @@
 - Lengths are whole millimetres, from 1 mm to 100 m. Edges that lie flat, such as 3, 5 and 8 m, aren't
   a triangle. A boat's space has to be one too.
 - Edges are straight: roach and luff curve aren't recorded.
-- A sail is neither raised nor turned. Its tack is at the space's tack, and its luff along the
-  space's luff.
+- A sail is never turned. Its luff is along the space's luff, and its tack is at the space's tack
+  unless it's raised.
 - Each boat gives the least share of its space that a sail must fill, which is 70% by default.
-- A sail with three short enough edges still doesn't fit if its clew is below or behind the space.
+- A sail with three short enough edges still doesn't fit if its clew is behind the space, or further
+  below it than raising makes up for.
 - To allow for rounding, a clew may be up to 2 mm outside the space, at a side or a corner. A luff
-  has no allowance, so one that's 1 mm too long doesn't fit uncut.
+  has no allowance, so one that's 1 mm too long doesn't fit uncut, and nor has a raised head.
 - A cut has to leave a triangle, so it keeps one corner and replaces the opposite edge.
 - A cut keeps 5 mm from an uncuttable area, with nothing for the hem. A very tight cut may be missed,
   so long as README.md gives that limit.
 - If several reasons for no match apply, `taken` is given first, then `wrong_type`, the cloth's weight
   and `too_small`, which is about the uncut sail. One that would be too small only once it's cut gets
   `no_cut_fits`.
-- A sail that fits uncut is never offered with a cut.
 - A cut's two ends need new corner fittings, even if it starts at an old corner. A new luff or foot
   needs its fitting again. Each is like the old one, unless the boat asks for another.
 - An uncuttable area may be removed whole, with the offcut. An area that isn't uncuttable changes

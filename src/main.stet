@@ -9,7 +9,8 @@
 // - A quote differs from the sail's price plus its alterations. That's a claim on `quote.Quote`.
 // - A sail is offered that doesn't fit, or with work left off its quote or wrongly priced, or is
 //   turned down for a false reason. Those are claims on `Offer.new`.
-// - A sail is offered that's recorded as the other type from the boat's. That's a claim there too.
+// - A sail is offered that's recorded as the other type from the boat's, or with a cut when raising
+//   it would do. Those are claims there too.
 // - Sails with many uncuttable areas make every customer's matches time out. test/large_loft.py
 //   checks that the search's time grows only in step with them.
 // - A reinforced area is recorded well off its sail. `sail.NewSail` can't hold one.

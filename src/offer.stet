@@ -13,6 +13,7 @@ pub type Kind = direct | new_fittings | recut
 pub data Offer is Json {
   kind: Kind,
   cut: Cut?,
+  raised_mm: Raise? = none,  // It's left out if the sail needs no raising.
   edges: Edges,
   area_m2: SquareMetres,
   fill_percent: Int,
@@ -27,7 +28,7 @@ pub Mismatch is Json
 pub fn Offer.new(sail: Sail, boat: Boat, rates: Rates) -> Offer {
   claim if succeeds { is_honest(result, sail, boat) }
   claim if succeeds { boat.min_cloth_gsm <= sail.cloth_gsm <= boat.max_cloth_gsm }
-  claim if succeeds { suits(result.edges, boat) }
+  claim if succeeds { suits(result.edges, result.raised_mm else 0, boat) }
   claim if succeeds { is_measured(result, boat) }
   claim if succeeds { quote.is_at_rates(result.quote, rates) }
   claim if succeeds and result.cut is some(made) { made.applied_to(sail) == result.edges }
@@ -42,11 +43,17 @@ pub fn Offer.new(sail: Sail, boat: Boat, rates: Rates) -> Offer {
   spec is_wanted = is_type_right and boat.min_cloth_gsm <= sail.cloth_gsm <= boat.max_cloth_gsm
   spec is_large_enough = shape.fills(sail.edges.shape(), boat.space.shape(), boat.min_fill_percent)
 
-  // A sail that fits uncut, raised or not, always gets an offer, and is never cut.
-  claim every mm: Raise {
+  // A sail that fits uncut, raised or not, always gets an offer. It's never cut, or raised further
+  // than it has to be.
+  claim every mm in 0..=100 {
     if is_wanted and is_large_enough and fits(sail.edges, mm, boat) {
-      succeeds and result.cut is none
+      succeeds and result.cut is none and (result.raised_mm else 0) <= mm
     }
+  }
+
+  // Only an uncut sail is raised, and never so far that its head is above the space's.
+  claim if succeeds and result.raised_mm is some(mm) {
+    result.cut is none and 1 <= mm <= 100 and sail.edges.luff_mm + mm <= boat.space.luff_mm
   }
 
   // Of the cuts that the search finds, it's the cheapest that leaves nearly the most sail.
@@ -63,7 +70,7 @@ pub fn Offer.new(sail: Sail, boat: Boat, rates: Rates) -> Offer {
   claim (fails Mismatch.no_cut_fits)
     == (is_wanted
       and is_large_enough
-      and not sail.edges.shape().fits_in(boat.space.shape())
+      and every mm in 0..=100 { not fits(sail.edges, mm, boat) }
       and every edge: Edge { not has_recut(edge, sail, boat) })
 
   // This doesn't take the search's word. A sail that can be cut to the very measurements that the
@@ -82,6 +89,7 @@ pub fn Offer.new(sail: Sail, boat: Boat, rates: Rates) -> Offer {
   if not fills_enough(sail.edges, boat) { fail Mismatch.too_small }
   if offer_with(none, sail, boat, rates) is some(uncut) { return uncut }
 
+  prove suits(boat.space, 0, boat)  // So a cut that leaves exactly the space will do.
   best_of(all_recuts(sail, boat, rates)) else fail Mismatch.no_cut_fits
 }
 
@@ -117,7 +125,8 @@ fn all_recuts(sail: Sail, boat: Boat, rates: Rates) -> List<Offer> {
     offer.cut is some(made)
       and made.applied_to(sail) == offer.edges
       and is_honest(offer, sail, boat)
-      and suits(offer.edges, boat)
+      and offer.raised_mm is none
+      and suits(offer.edges, 0, boat)
       and is_measured(offer, boat)
       and quote.is_at_rates(offer.quote, rates)
   }
@@ -132,12 +141,11 @@ fn recut(new_edge: Edge, sail: Sail, boat: Boat, rates: Rates) -> Offer? {
 }
 
 // The claims above call this too, so it has its own. `Shape.fits_in` says what a fit is.
-fn suits(edges: Edges, boat: Boat) -> Bool {
-  spec sail = edges.shape()
-  spec room = boat.space.shape()
-  claim result == (sail.fits_in(room) and shape.fills(sail, room, boat.min_fill_percent))
+fn suits(edges: Edges, raised_mm: Raise, boat: Boat) -> Bool {
+  spec is_large_enough = shape.fills(edges.shape(), boat.space.shape(), boat.min_fill_percent)
+  claim result == (fits(edges, raised_mm, boat) and is_large_enough)
 
-  edges.shape().fits_in(boat.space.shape()) and fills_enough(edges, boat)
+  edges.shape().raised_by(raised_mm).fits_in(boat.space.shape()) and fills_enough(edges, boat)
 }
 
 spec fn fits(edges: Edges, raised_mm: Raise, boat: Boat) -> Bool {
@@ -154,7 +162,7 @@ fn fills_enough(edges: Edges, boat: Boat) -> Bool {
 spec fn has_recut(new_edge: Edge, sail: Sail, boat: Boat) -> Bool {
   search.largest_cut(sail, boat.space, new_edge) is some(found)
     and found.applied_to(sail) is some(left)
-    and suits(left, boat)
+    and suits(left, 0, boat)
 }
 
 // The area and the share are the finished sail's, and it fills as much as the customer asked for.
@@ -245,7 +253,9 @@ spec fn is_near_largest(offer: Offer, recuts: [Offer]) -> Bool {
 // Every offer is made here, and nothing that the search says about its cut is taken on trust.
 fn offer_with(cut: Cut?, sail: Sail, boat: Boat, rates: Rates) -> Offer? {
   claim if result is some(offer) {
-    offer.cut == cut and is_honest(offer, sail, boat) and suits(offer.edges, boat)
+    offer.cut == cut
+      and is_honest(offer, sail, boat)
+      and suits(offer.edges, offer.raised_mm else 0, boat)
   }
 
   claim if result is some(offer) {
@@ -253,19 +263,27 @@ fn offer_with(cut: Cut?, sail: Sail, boat: Boat, rates: Rates) -> Offer? {
   }
 
   claim if result is some(offer) and cut is some(made) { made.applied_to(sail) == offer.edges }
-  claim if cut is none and suits(sail.edges, boat) { result is not none }
-  claim if cut is some(made) and made.applied_to(sail) is some(left) and suits(left, boat) {
+  claim if result is some(offer) and offer.raised_mm is some(mm) { cut is none and mm > 0 }
+  claim every mm: Raise {
+    if cut is none and suits(sail.edges, mm, boat) {
+      result is some(offer) and (offer.raised_mm else 0) <= mm
+    }
+  }
+
+  claim if cut is some(made) and made.applied_to(sail) is some(left) and suits(left, 0, boat) {
     result is not none
   }
 
   edges = if cut is some(made) { try made.applied_to(sail) } else { sail.edges }
-  if not suits(edges, boat) { return none }
+  raised_mm = if cut is none { try edges.shape().least_raise_into(boat.space.shape()) } else { 0 }
+  if not suits(edges, raised_mm, boat) { return none }
 
   fittings = boat.fittings.or_else(sail.fittings)
   work = work_needed(sail.fittings, fittings, cut?.new_edge, edges)
   Offer {
     kind: if cut is not none { :recut } else if work.is_empty() { :direct } else { :new_fittings },
     cut,
+    raised_mm: if raised_mm > 0 { raised_mm } else { none },
     edges,
     area_m2: edges.shape().area_m2(),
     fill_percent: edges.shape().percent_of(boat.space.shape()),

@@ -238,6 +238,20 @@ pub fn Shape.fits_in(self, space: Shape) -> Bool {
     and space.comes_near(@clew, fit_slack_mm)
 }
 
+// It's none if the sail doesn't fit however it's raised.
+pub fn Shape.least_raise_into(self, space: Shape) -> Raise? {
+  claim if result is some(least) { @raised_by(least).fits_in(space) }
+  claim every mm: Raise {
+    if @raised_by(mm).fits_in(space) { result is some(least) and least <= mm }
+  }
+
+  for mm in 0..=max_raise_mm {
+    if @raised_by(mm).fits_in(space) { return mm }
+  }
+
+  none
+}
+
 spec fn is_inside(sail: Shape, space: Shape, slack_mm: Int) -> Bool {
   sail.head.y_mm <= space.head.y_mm
     and is_at_most_right_of(space.tack, space.clew, sail.clew, slack_mm)

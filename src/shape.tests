@@ -107,3 +107,21 @@ test "a sail fits a space of its own shape, at the same size or larger" (sail: E
   times = min(each(1, 2, 3, 7), max_length / max(sail.luff_mm, max(sail.leech_mm, sail.foot_mm)))
   expect fits(sail, triangle(sail.luff_mm * times, sail.leech_mm * times, sail.foot_mm * times))
 }
+
+fn least_raise(sail: Edges, space: Edges = triangle(8000, 8544, 3000)) -> Raise? {
+  sail.shape().least_raise_into(space.shape())
+}
+
+// Raising doesn't help a luff that's too long, or a clew that's behind the leech.
+expect least_raise(each(triangle(8001, 8065, 1000), triangle(7000, 6000, 2900))) is none
+
+// This clew is 49 mm below the end of the boom. It only fits as it passes that corner.
+expect least_raise(triangle(7800, 8403, 3000)) == 47
+
+expect not triangle(7800, 8403, 3000)
+  .shape()
+  .raised_by(100)
+  .fits_in(triangle(8000, 8544, 3000).shape())
+
+// There's room to raise a clew that's 100 m up.
+expect least_raise(triangle(50_001, 50_000, 100_000)) is none

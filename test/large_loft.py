@@ -129,6 +129,16 @@ def area_m2(edges):
     return math.sqrt(half * math.prod(half - length for length in edges.values())) / 1e6
 
 
+def raises_that_fit(edges, space_edges):
+    """Those that bring the uncut sail right inside the space, with no allowance."""
+    clew, space = corners(edges)["clew"], corners(space_edges)
+    return [
+        mm for mm in range(min(100, space_edges["luff_mm"] - edges["luff_mm"]) + 1)
+        if distance_left(space["tack"], space["clew"], clew + mm * 1j) >= 0
+        and distance_left(space["clew"], space["head"], clew + mm * 1j) >= 0
+    ]
+
+
 def check_match(match, sail, boat, rates):
     quote, space, finished = match["quote"], corners(boat["space"]), corners(match["edges"])
     costs = [line["cost_cents"] for line in quote["alterations"]]
@@ -145,13 +155,18 @@ def check_match(match, sail, boat, rates):
     assert match["fill_percent"] + 1 > 100 * (area - area_error) / (room + room_error)
 
     # The server allows 2 mm, between two clews that it has rounded.
-    assert match["edges"]["luff_mm"] <= boat["space"]["luff_mm"]
-    assert distance_left(space["tack"], space["clew"], finished["clew"]) > -3.5
-    assert distance_left(space["clew"], space["head"], finished["clew"]) > -3.5
+    raised = match.get("raised_mm", 0)
+    clew = finished["clew"] + raised * 1j
+    assert match["edges"]["luff_mm"] + raised <= boat["space"]["luff_mm"]
+    assert distance_left(space["tack"], space["clew"], clew) > -3.5
+    assert distance_left(space["clew"], space["head"], clew) > -3.5
+
+    enough = raises_that_fit(sail["edges"], boat["space"])
     if match["kind"] == "recut":
+        assert "raised_mm" not in match and not enough
         check_cut(match["cut"], match["edges"], sail, space)
     else:
-        assert match["edges"] == sail["edges"]
+        assert match["edges"] == sail["edges"] and raised <= min(enough, default=100)
 
 
 def check_boat(luff, stock):
@@ -172,6 +187,7 @@ def check_boat(luff, stock):
     rates = call("GET", "/rates")
     for match in matches:
         check_match(match, stock[match["sail_id"]], boat, rates)
+    return matches
 
 
 def seconds_to_match(boat, sail):
@@ -226,8 +242,9 @@ try:
     wait_until_ready()
     sails = [add_random_sail(rng.randrange(5000, 16_000), 6, 4) for _ in range(ORDINARY_SAILS)]
     sails += [add_random_sail(88_000, 32, 16) for _ in range(LARGEST_SAILS)]
-    for luff in 8000, 70_000:
-        check_boat(luff, {sail["id"]: sail for sail in sails})
+    stock = {sail["id"]: sail for sail in sails}
+    matches = check_boat(8000, stock) + check_boat(70_000, stock)
+    assert any("raised_mm" in match for match in matches)
     check_time_grows_with_areas()
     check_crowded_stock()
 finally:
