@@ -748,6 +748,39 @@ test "a raised sail may need new fittings, and its order keeps how far it's rais
   })
 }
 
+test "an order isn't reopened with a needless cut or an old copy of its sail, until that's put back" {
+  lengths = edges(9000, 9657, 3500)
+  corrected = each(sail(), sail(lengths, areas: tack_patch()), of_type("main", sail(lengths)))
+  with_server(() => {
+    buyer = open_empty_loft()
+    _ = admin().post("/sails", sail(lengths))
+    placed = place(buyer, 1, 1, 71_316).body
+    expect send_step(buyer, 1, "cancel") == "cancelled"
+
+    expect admin().put("/sails/1", corrected).status() == 200
+    expect send_step(admin(), 1, "reopen") == "sail_changed"
+    expect outcome(buyer.get("/orders/1")) == "cancelled" and stock(buyer) == [(1, true)]
+
+    _ = admin().put("/sails/1", sail(lengths, price: 45_000).replace("Dacron main", "Old main"))
+    reopened = admin().post("/orders/1/reopen", "")
+    expect reopened.status() == 200 and reopened.body == placed
+  })
+}
+
+test "an order isn't reopened to charge for a fitting that its sail now has" {
+  with_server(() => {
+    buyer = open_empty_loft()
+    _ = admin().post("/sails", sail().replace("slides", "bolt_rope"))
+    _ = place(buyer, 1, 1, 51_200)
+    expect send_step(buyer, 1, "cancel") == "cancelled"
+
+    _ = admin().put("/sails/1", sail())
+    expect send_step(admin(), 1, "reopen") == "sail_changed"
+    expect outcome(place(buyer, 1, 1, 40_000)) == "placed"
+    expect send_step(admin(), 1, "reopen") == "sail_taken"
+  })
+}
+
 // Buyer, Rival and the admin, who have boats 1, 2 and 3.
 type Person = Int where 0 <= it <= 2
 type SailId = Int where 1 <= it <= 4
