@@ -7,7 +7,7 @@ import ./boat { Boat }
 import ./matches { Match }
 import ./offer { Kind, Mismatch, Offer }
 import ./quote { Rates }
-import ./sail { Fittings, Name }
+import ./sail { Fittings, Name, Sail }
 import ./sails { SailView, Stocked }
 import ./shape { Edges }
 
@@ -129,6 +129,12 @@ pub fn Terms.refusal_to_reopen(self, stocked: Stocked?) -> Refusal? {
     stocked is some(now)
       and now.available
       and if promised.offer.value.cut is some(made) { made.applied_to(now.sail) is not none }
+  }
+
+  // The copy that staff work from, and that the work was quoted for, is the sail in stock.
+  spec copied = @sail.value.sail.value
+  claim if result is none and stocked is some(now) {
+    now.sail == Sail { ..copied, name: now.sail.name, price_cents: now.sail.price_cents }
   }
 
   today = stocked else return :sail_gone
