@@ -1,10 +1,7 @@
 # Notes
 
 ## Open questions
-- Should an order be reopened after staff have corrected its sail? The ticket keeps the agreed offer
-  "whatever today's quote would be", but that offer's cut might now cross an uncuttable area, or leave
-  a sail that doesn't fit. Rules 1, 2 and 5 come first, so just those corrections that spoil the offer
-  get 409 `sail_changed`. A new price doesn't, so the loft may honour less than the sail's owner now asks.
+None.
 
 ## Rules that must always hold
 1. A recut sail lies entirely within its original outline.
@@ -27,6 +24,7 @@
 14. A reopened order is the same order, at the total that its customer agreed to.
 15. I'm never offered a sail that's recorded as the other type from my boat's, nor sold one that differs
     from what my order sent.
+16. When an order is reopened, its copy of the sail is the sail in stock, apart from its name and price.
 
 ## Other rules
 - Lengths are whole millimetres, from 1 mm to 100 m. Edges that lie flat, such as 3, 5 and 8 m, aren't
@@ -69,11 +67,11 @@
   that it had then, even if the boat or the sail has since gone.
 - An order can't be reopened while another holds its sail, even one of the same customer's. Nor can it
   once the sail has left the stock for any reason, even if staff have recorded it afresh.
-- Reopening never looks at the boat, and an order doesn't keep the boat's limits. So a correction that
-  changes the finished sail's edges, cloth weight or fittings at all stops it, even if that sail would
-  still fit. Correcting the sail back lets the order be reopened.
-- A reopened order shows the sail as it was when it was ordered, and still charges for any fitting that
-  a correction has made needless.
+- Reopening never looks at the boat, even at its type, and an order doesn't keep the boat's limits.
+- Renaming a reinforced area, or listing the areas or their points in another order, is a correction
+  that stops a reopening. A sail can't be corrected back to an area that staff could no longer record.
+- A reopened order shows the sail's name and price as they were, so the loft may honour less than the
+  sail's owner now asks. One for a recut keeps its cut, even if that sail would be raised today.
 - Matches that cost the same are in the order that their sails were recorded.
 - A customer may have 100 boats. Staff see nothing of one but the name and the offer in its orders.
 - The number of boats is no secret, and nor is that of orders. Each kind is numbered in one series, so

@@ -30,9 +30,9 @@
 // - An order changes in more than its status or is removed, or a held sail is corrected or removed.
 //   database.stet has a rule against each.
 // - A sail that may have been altered goes back on offer. That's a claim in order.stet.
-// - An order is reopened for a sail that has gone, or whose correction has made the agreed cut
-//   unsafe or the offer untrue. Those are claims on `Terms.refusal_to_reopen`, whose sail is read
-//   in the transaction that reopens the order.
+// - An order is reopened for a sail that has gone, or that differs from the order's copy in more
+//   than its name and price. That's a claim on `Terms.refusal_to_reopen`, whose sail is read in the
+//   transaction that reopens the order.
 // - A customer reopens an order, or reopening changes its total. The claims below keep that route
 //   to staff, and the database lets only an order's status change.
 // - A customer sees or changes another's order. They only reach orders by `access.own_orders`, and

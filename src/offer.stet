@@ -93,26 +93,6 @@ pub fn Offer.new(sail: Sail, boat: Boat, rates: Rates) -> Offer {
   best_of(all_recuts(sail, boat, rates)) else fail Mismatch.no_cut_fits
 }
 
-// Whether the listed work, done to this sail, is allowed and leaves the edges and the fittings that
-// were offered. The sail may have been corrected since the offer was made.
-pub fn Offer.can_be_made_from(self, sail: Sail) -> Bool {
-  spec listed = @quote.alterations.map(line => line.work.value)
-  spec leaves_edges = if @cut is some(made) {
-    made.applied_to(sail) == @edges
-  } else {
-    sail.edges == @edges
-  }
-
-  claim result
-    == (leaves_edges and every job: Work {
-      if is_needed(job, sail.fittings, @fittings, @cut?.new_edge, @edges) { listed.has(job) }
-    })
-
-  edges = if @cut is some(made) { made.applied_to(sail) } else { some(sail.edges) }
-  needed = work_needed(sail.fittings, @fittings, @cut?.new_edge, @edges)
-  edges == @edges and needed.all(job => @quote.alterations.any(line => line.work.value == job))
-}
-
 fn all_recuts(sail: Sail, boat: Boat, rates: Rates) -> List<Offer> {
   claim every edge: Edge {
     if recut(edge, sail, boat, rates) is some(offer) { result.has(offer) }
@@ -177,24 +157,24 @@ spec fn is_measured(offer: Offer, boat: Boat) -> Bool {
 // and lists all of the work that it takes to get there, and no other.
 spec fn is_honest(offer: Offer, sail: Sail, boat: Boat) -> Bool {
   (needed, fitted) = (boat.fittings, offer.fittings)
-  listed = offer.quote.alterations.map(line => line.work.value)
   offer.quote.price_cents == sail.price_cents
     and (offer.cut is not none or offer.edges == sail.edges)
-    and (offer.kind == :direct) == listed.is_empty()
+    and (offer.kind == :direct) == offer.quote.alterations.is_empty()
     and (offer.kind == :recut) == (offer.cut is not none)
     and fitted.head == (needed.head else sail.fittings.head)
     and fitted.tack == (needed.tack else sail.fittings.tack)
     and fitted.clew == (needed.clew else sail.fittings.clew)
     and fitted.luff == (needed.luff else sail.fittings.luff)
     and fitted.foot == (needed.foot else sail.fittings.foot)
-    and every job: Work {
-      listed.count_of(job)
-        == if is_needed(job, sail.fittings, fitted, offer.cut?.new_edge, offer.edges) {
-          1
-        } else {
-          0
-        }
-    }
+    and lists_just_needed_work(offer, sail)
+}
+
+pub spec fn lists_just_needed_work(offer: Offer, sail: Sail) -> Bool {
+  listed = offer.quote.alterations.map(line => line.work.value)
+  every job: Work {
+    is_due = is_needed(job, sail.fittings, offer.fittings, offer.cut?.new_edge, offer.edges)
+    listed.count_of(job) == if is_due { 1 } else { 0 }
+  }
 }
 
 spec fn is_needed(

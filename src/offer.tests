@@ -158,40 +158,3 @@ test "no size of sail, boat or rate overflows, with an uncuttable patch in each 
   offer = Offer(mainsail(edges, patches), boat, rates) catch Mismatch(_) { return }
   expect offer.quote.total_cents >= 40_000
 }
-
-test "an agreed cut can be made on a corrected sail only if it's allowed, and leaves the same edges" {
-  edges = triangle(9000, 9657, 3500)
-  offer = offer_for(edges)
-  expect offer.cut == Cut(:leech, 3000, 8000)
-
-  across_cut = patch([(1400, 3900), (1600, 3900), (1500, 4200)])
-  at_tack = patch([(0, 0), (400, 0), (0, 600)])
-  expect not offer.can_be_made_from(mainsail(edges, [across_cut]))
-  expect offer.can_be_made_from(mainsail(edges, [at_tack]))
-
-  // A mark is off the first, the second has another angle at the tack, and the third only has more
-  // to cut away.
-  expect not offer.can_be_made_from(mainsail(triangle(7900, 8641, 3500)))
-  expect not offer.can_be_made_from(mainsail(triangle(9000, 9500, 3500)))
-  expect offer.can_be_made_from(mainsail(triangle(9600, 10_400, 4000)))
-}
-
-test "an offer with no cut needs the same edges, wherever the sail is reinforced" {
-  offer = offer_for(sloop().space)
-  expect not offer.can_be_made_from(mainsail(triangle(8001, 8544, 3000)))
-  expect not offer.can_be_made_from(mainsail(triangle(8000, 8544, 2999)))
-  expect offer.can_be_made_from(mainsail(sloop().space, [patch([(0, 0), (400, 0), (0, 600)])]))
-}
-
-test "a corrected fitting spoils an offer unless the listed work replaces it anyway" {
-  sail = mainsail(triangle(9000, 9657, 3500))
-  offer = offer_for(sail.edges, Boat { ..sloop(), fittings: NeededFittings { luff: :hanks } })
-  (fittings, is_replaced) = each(
-    (Fittings { ..sail.fittings, head: :ring }, true),
-    (Fittings { ..sail.fittings, luff: :bolt_rope }, true),
-    (Fittings { ..sail.fittings, luff: :hanks }, true),
-    (Fittings { ..sail.fittings, tack: :webbing_loop }, false),
-    (Fittings { ..sail.fittings, foot: :slides }, false),
-  )
-  expect offer.can_be_made_from(Sail { ..sail, fittings }) == is_replaced
-}

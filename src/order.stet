@@ -113,37 +113,44 @@ spec fn is_as_seen(sold: Offer, cloth_gsm: Int, seen: Seen) -> Bool {
 // `stocked` is none if it has left the stock.
 pub fn Terms.refusal_to_reopen(self, stocked: Stocked?) -> Refusal? {
   // It's refused for the first reason that applies, and never without one.
-  spec promised = @offer.value
+  spec copied = @sail.value.sail.value
   claim result == match stocked {
     none => some(Refusal.sail_gone)
     some(now) if not now.available => some(Refusal.sail_taken)
-    some(now)
-      if now.sail.cloth_gsm == promised.cloth_gsm
-        and promised.offer.value.can_be_made_from(now.sail) => none
+    some(now) if is_copy_of(copied, now.sail) => none
     else => some(Refusal.sail_changed)
-  }
-
-  // Nobody is promised a sail that's gone or held, and staff aren't sent to make a cut that isn't
-  // allowed. cut_safety.stet proves that an allowed one does no harm.
-  claim if result is none {
-    stocked is some(now)
-      and now.available
-      and if promised.offer.value.cut is some(made) { made.applied_to(now.sail) is not none }
-  }
-
-  // The copy that staff work from, and that the work was quoted for, is the sail in stock.
-  spec copied = @sail.value.sail.value
-  claim if result is none and stocked is some(now) {
-    now.sail == Sail { ..copied, name: now.sail.name, price_cents: now.sail.price_cents }
   }
 
   today = stocked else return :sail_gone
   if not today.available { return :sail_taken }
 
-  agreed = @offer.value
-  if today.sail.cloth_gsm != agreed.cloth_gsm { return :sail_changed }
-  if not agreed.offer.value.can_be_made_from(today.sail) { return :sail_changed }
+  ordered = @sail.value.sail.value
+  relabelled = Sail { ..today.sail, name: ordered.name, price_cents: ordered.price_cents }
+  if relabelled != ordered { return :sail_changed }
   none
+}
+
+// The copy that staff work from is the sail in stock, apart from its name and its price.
+spec fn is_copy_of(copied: Sail, in_stock: Sail) -> Bool {
+  in_stock == Sail { ..copied, name: in_stock.name, price_cents: in_stock.price_cents }
+}
+
+// A reopened order charges for just the work that the sail in stock needs, and staff aren't sent to
+// make a cut that isn't allowed. cut_safety.stet proves that an allowed one does no harm.
+pub proof fn reopened_work_is_right(
+  then: Stocked,
+  now: Stocked,
+  boat: Boat,
+  rates: Rates,
+  seen: Seen,
+  already_placed: Int,
+) {
+  claim if Terms(then, boat, rates, seen, already_placed) returns terms
+      and terms.refusal_to_reopen(now) is none {
+    agreed = terms.offer.value.offer.value
+    left = if agreed.cut is some(made) { made.applied_to(now.sail) } else { some(now.sail.edges) }
+    left == agreed.edges and offer.lists_just_needed_work(agreed, now.sail)
+  }
 }
 
 // Any order can be reopened if its sail is free, and at most its name and its price have changed.
@@ -157,6 +164,7 @@ pub proof fn is_reopened_at_any_price(
   require now.available, now.sail.cloth_gsm == then.sail.cloth_gsm
   require now.sail.edges == then.sail.edges, now.sail.fittings == then.sail.fittings
   require now.sail.reinforced_areas == then.sail.reinforced_areas
+  require now.sail.sail_type == then.sail.sail_type
   claim every already_placed: Int {
     if Terms(then, boat, rates, seen, already_placed) returns terms {
       terms.refusal_to_reopen(now) is none

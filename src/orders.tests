@@ -526,7 +526,7 @@ test "an order isn't reopened while another holds its sail, or once that's sold 
   })
 }
 
-test "a correction to its sail stops an order from being reopened only if it spoils the offer" {
+test "any correction to its sail but a new name or price stops an order from being reopened" {
   with_server(() => {
     (buyer, rival) = open_loft()
     placed = place(buyer, 1, 1, 71_316).body
@@ -534,13 +534,18 @@ test "a correction to its sail stops an order from being reopened only if it spo
 
     lengths = edges(9000, 9657, 3500)
     across_cut = scenes.uncuttable([(1400, 3900), (1600, 3900), (1500, 4200)])
-    for spoiled in [
+    at_tack = scenes.uncuttable([(0, 0), (400, 0), (0, 600)])
+    for changed in [
       sail(lengths, areas: across_cut),
+      sail(lengths, areas: at_tack),
+      sail(lengths, areas: at_tack.replace("true", "false")),
+      sail(edges(9600, 10_400, 4000)),
+      sail(lengths).replace("headboard", "ring"),
       sail(edges(7000, 7826, 3500)),
       sail(lengths).replace("slides", "hanks"),
       sail(lengths).replace("280", "281"),
     ] {
-      expect admin().put("/sails/1", spoiled).status() == 200
+      expect admin().put("/sails/1", changed).status() == 200
       expect send_step(admin(), 1, "reopen") == "sail_changed"
       expect outcome(buyer.get("/orders/1")) == "cancelled" and stock(buyer).has((1, true))
     }
@@ -549,8 +554,7 @@ test "a correction to its sail stops an order from being reopened only if it spo
     expect send_step(admin(), 1, "reopen") == "sail_taken"
     expect send_step(rival, 2, "cancel") == "cancelled"
 
-    at_tack = scenes.uncuttable([(0, 0), (400, 0), (0, 600)])
-    harmless = sail(lengths, price: 90_000, areas: at_tack).replace("Dacron main", "Old main")
+    harmless = sail(lengths, price: 90_000).replace("Dacron main", "Old main")
     expect admin().put("/sails/1", harmless).status() == 200
     expect admin().post("/orders/1/reopen", "").body == placed
   })
