@@ -785,6 +785,59 @@ test "an order isn't reopened to charge for a fitting that its sail now has" {
   })
 }
 
+// These two are as the last build that didn't raise sails sent them.
+const old_copy_of_sail: Text = `{"id":1,"name":"Dacron main","price_cents":40000,"cloth_gsm":280,`
+  + `"edges":{"luff_mm":7997,"leech_mm":8544,"foot_mm":3000},`
+  + `"fittings":{"head":"headboard","tack":"ring","clew":"ring","luff":"slides","foot":"plain"},`
+  + `"reinforced_areas":[],"shape":{"tack":{"x_mm":0,"y_mm":0},"head":{"x_mm":0,"y_mm":7997},`
+  + `"clew":{"x_mm":3000,"y_mm":-3}},"area_m2":12.00}`
+
+const old_offer: Text = `{"sail_id":1,"name":"Dacron main","cloth_gsm":280,"kind":"recut",`
+  + `"cut":{"new_edge":"foot","kept_corner":"head",`
+  + `"from":{"edge":"luff","from_kept_corner_mm":7997},`
+  + `"to":{"edge":"leech","from_kept_corner_mm":8540}},`
+  + `"edges":{"luff_mm":7997,"leech_mm":8540,"foot_mm":2999},"area_m2":11.99,"fill_percent":99,`
+  + `"fittings":{"head":"headboard","tack":"ring","clew":"ring","luff":"slides","foot":"plain"},`
+  + `"quote":{"price_cents":40000,"alterations":[`
+  + `{"work":"cut","cost_cents":10499,"edge":"foot","length_mm":2999},`
+  + `{"work":"corner_fitting","cost_cents":3500,"corner":"tack","fitting":"ring"},`
+  + `{"work":"corner_fitting","cost_cents":3500,"corner":"clew","fitting":"ring"}],`
+  + `"total_cents":57499}}`
+
+const loft_before_raising: Sql = """
+  insert into sail (name, price_cents, cloth_gsm, luff_mm, leech_mm, foot_mm,
+    head, tack, clew, luff, foot, reinforced_areas)
+  select 'Dacron main', 40000, 280, 7997, 8544, 3000, 'headboard', 'ring', 'ring', 'slides', 'plain', '[]'
+  from generate_series(1, 2);
+  insert into boat (owner_id, name, luff_mm, leech_mm, foot_mm,
+    min_fill_percent, min_cloth_gsm, max_cloth_gsm, head, luff)
+  values (1, 'Petrel', 8000, 8544, 3000, 70, 1, 2000, 'headboard', 'slides')
+  """
+
+const order_before_raising: Sql = """
+  insert into sail_order (status, customer_id, customer_name, boat_name, sail_id, sail, offer)
+  values ('placed', 1, 'admin', 'Petrel', 1, {old_copy_of_sail}::jsonb, {old_offer}::jsonb)
+  """
+
+test "an order from before sails were raised keeps its cut, and a sail like it in stock is raised" {
+  old_rows = [loft_before_raising, order_before_raising]
+  test_db.run(main.main, database.Migrations.steps[..11], inserts: old_rows, () => {
+    placed = admin().get("/orders/1")
+    expect placed.json_at("sail") == old_copy_of_sail and placed.json_at("offer") == old_offer
+    expect send_step(admin(), 1, "cancel") == "cancelled"
+    expect admin().post("/orders/1/reopen", "").body == placed.body
+
+    for path in ["/sails/1", "/sails/2", "/boats/1"] {
+      shown = admin().get(path)
+      expect shown.status() == 200 and not shown.contains("sail_type")
+    }
+
+    found = admin().get("/boats/1/matches/2")
+    expect found.text_at("offer.kind") == "direct" and raised_mm(found) == 1
+    expect found.int_at("offer.quote.total_cents") == 40_000
+  })
+}
+
 // Buyer, Rival and the admin, who have boats 1, 2 and 3.
 type Person = Int where 0 <= it <= 2
 type SailId = Int where 1 <= it <= 4
