@@ -55,8 +55,8 @@ class Customer:
         self.token = call(ADMIN, "POST", f"/accounts/{self.id}/token")["token"]
         self.boat_id = call(self.token, "POST", "/boats", {"name": name, "space": SPACE, **boat})["id"]
 
-    def order(self, sail_id, total=50_000):
-        body = {"boat_id": self.boat_id, "sail_id": sail_id, "total_cents": total}
+    def order(self, sail_id, total=50_000, **seen):
+        body = {"boat_id": self.boat_id, "sail_id": sail_id, "total_cents": total, **seen}
         return self.token, "POST", "/orders", body
 
     def placed(self):
@@ -86,13 +86,15 @@ def check_a_sail_each():
 
 
 def check_order_against_staff():
-    customer = Customer()
+    customer = Customer(sail_type="main")
     for method, body, if_staff_are_first in [
         ("PUT", {**SAIL, "price_cents": 60_000}, ["quote_changed", 200]),
+        ("PUT", {**SAIL, "cloth_gsm": 150}, ["quote_changed", 200]),
+        ("PUT", {**SAIL, "sail_type": "jib"}, ["no_match", 200]),
         ("DELETE", None, [404, 204]),
     ]:
         sail_id = add_sail()
-        outcomes = race([customer.order(sail_id), (ADMIN, method, f"/sails/{sail_id}", body)])
+        outcomes = race([customer.order(sail_id, cloth_gsm=280), (ADMIN, method, f"/sails/{sail_id}", body)])
         assert outcomes in ([201, "sail_taken"], if_staff_are_first), outcomes
 
 
@@ -156,11 +158,12 @@ def check_largest_orders():
 
     expected = []
     for at in range(101):
-        sail_id = add_sail(name=name, price_cents=highest, reinforced_areas=areas,
+        sail_id = add_sail(name=name, sail_type="main", price_cents=highest, reinforced_areas=areas,
                            edges={"luff_mm": 93_000, "leech_mm": 100_000, "foot_mm": 36_756})
         sail = call(customer.token, "GET", f"/sails/{sail_id}")
         offer = call(customer.token, "GET", f"/boats/{customer.boat_id}/matches/{sail_id}")["offer"]
-        order = call(*customer.order(sail_id, offer["quote"]["total_cents"]))
+        seen = {part: offer[part] for part in ("edges", "cloth_gsm", "fittings")}
+        order = call(*customer.order(sail_id, offer["quote"]["total_cents"], **seen))
         assert sail.pop("available") and (order["sail"], order["offer"]) == (sail, offer)
 
         call(ADMIN, "POST", f"/orders/{order['id']}/cancel")
