@@ -27,7 +27,7 @@ pub table Refusal | code: error.Sentence {
 }
 
 // The offer as its customer saw it. A part that they leave out isn't compared.
-pub data Seen is Json { total_cents: Int, edges: Edges?, cloth_gsm: Int?, fittings: Fittings? }
+pub data Seen { total_cents: Int, edges: Edges?, cloth_gsm: Int?, fittings: Fittings? }
 
 fn Seen.differs_from(self, today: Match) -> Bool {
   offered = today.offer.value

@@ -13,7 +13,9 @@ import ./access { Boats, Orders, Sails }
 import ./boats { SavedBoat }
 import ./order { Refusal, Seen, Status, Step, Terms }
 import ./quote { Rates }
+import ./sail { Fittings }
 import ./sails { Stocked }
+import ./shape { Edges }
 
 pub fn add_routes(edit router: http.Router<Text>) {
   router.read("GET /orders", list_orders)
@@ -50,7 +52,14 @@ fn show_order(user: MaybeStaff<Text>, id: Id<Orders>) -> Order {
   error.found(db.find<Order>(access.orders(user), id))
 }
 
-data NewOrder is Json { boat_id: Id<Boats>, sail_id: Id<Sails>, seen: format.Flat<Seen> }
+data NewOrder is Json {
+  boat_id: Id<Boats>,
+  sail_id: Id<Sails>,
+  total_cents: Int,
+  edges: Edges?,
+  cloth_gsm: Int?,
+  fittings: Fittings?,
+}
 
 // Everything is read through `tx`, so that it's all still true when the order is saved.
 fn place_order(user: SignedIn<Text>, edit tx: Tx, new: NewOrder) -> Created<Order> {
@@ -59,13 +68,10 @@ fn place_order(user: SignedIn<Text>, edit tx: Tx, new: NewOrder) -> Created<Orde
   stocked = error.found(tx.find<Stocked>(sails.with_availability(access.sails(user)), new.sail_id))
   rates = row.required(tx.one<Rates>("select * from {access.price_list(user)}"))
   placed = row.required(tx.one<Int>("select count(*) from {orders} where status = 'placed'"))
-  terms = Terms(
-    stocked,
-    boat,
-    rates,
-    new.seen.value,
-    already_placed: placed,
-  ) catch Refusal(reason) {
+
+  NewOrder { total_cents, edges, cloth_gsm, fittings, .. } = new
+  seen = Seen { total_cents, edges, cloth_gsm, fittings }
+  terms = Terms(stocked, boat, rates, seen, already_placed: placed) catch Refusal(reason) {
     fail error.conflict(code: reason.code)
   }
 

@@ -88,6 +88,7 @@ test "an order is refused unless it's for one's own boat and a sail that matches
     expect place(admin(), 1, 1, 71_316).status() == 404
     expect place(anonymous(), 1, 1, 71_316).status() == 401
     expect buyer.post("/orders", `{"boat_id": 1, "sail_id": 1}`).status() == 400
+    expect buyer.post("/orders", `{}`).text_at("field") == "boat_id"
 
     expect listed_orders(admin()).is_empty()
     expect matching_sails(buyer, 1) == [3, 2, 1] and matching_sails(rival, 2) == [3, 2, 1]
