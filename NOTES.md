@@ -30,13 +30,14 @@ None.
 - Lengths are whole millimetres, from 1 mm to 100 m. Edges that lie flat, such as 3, 5 and 8 m, aren't
   a triangle. A boat's space has to be one too.
 - Edges are straight: roach and luff curve aren't recorded.
+- A correction replaces the whole sail or boat, so one that leaves out `sail_type` removes the type.
 - A sail is never turned. Its luff is along the space's luff, and its tack is at the space's tack
   unless it's raised.
 - Each boat gives the least share of its space that a sail must fill, which is 70% by default.
 - A sail with three short enough edges still doesn't fit if its clew is behind the space, or further
   below it than raising makes up for.
 - To allow for rounding, a clew may be up to 2 mm outside the space, at a side or a corner. A luff
-  has no allowance, so one that's 1 mm too long doesn't fit uncut, and nor has a raised head.
+  has no allowance, so one that's 1 mm too long doesn't fit uncut. A raised head has none either.
 - A cut has to leave a triangle, so it keeps one corner and replaces the opposite edge.
 - A cut keeps 5 mm from an uncuttable area, with nothing for the hem. A very tight cut may be missed,
   so long as README.md gives that limit.
