@@ -1,42 +1,46 @@
 // A sail loft's service, which matches used sails to boats. Any number of copies can share the
 // database.
 //
-// What must never happen, and what stops it:
-// - A sail is stocked whose edges can't form a triangle. `shape.Edges` can't hold such lengths, and
-//   the table has a constraint too.
-// - A recut sail goes outside its old outline, or its cut crosses an uncuttable area. Each cut has
-//   to pass `Cut.applied_to`, and cut_safety.stet proves that it then does neither.
-// - A quote differs from the sail's price plus its alterations. That's a claim on `quote.Quote`.
-// - A sail is offered that doesn't fit, or with work left off its quote or wrongly priced, or is
-//   turned down for a false reason. Those are claims on `Offer.new`.
-// - A sail is offered that's recorded as the other type from the boat's, or with a cut when raising
-//   it would do. Those are claims there too.
-// - Sails with many uncuttable areas make every customer's matches time out. test/large_loft.py
-//   checks that the search's time grows only in step with them.
-// - A reinforced area is recorded well off its sail. `sail.NewSail` can't hold one.
-// - A customer changes the stock or the rates, or reaches another's boat. A statement can only name
-//   a table through access.stet, the claims below cover every route, and main.tests tries each.
-// - Anything but the current ADMIN_TOKEN signs in as account 1. That's a claim on `access.sign_in`.
-// - A token works after it's been ended or replaced, or an account can sign in without the list
-//   showing it. Sign-in and the list both read an account's one hash afresh, and main.tests
-//   compares them with a model.
-// - Staff whose token has been ended get another by a request that was already on its way. Each
-//   change of a token calls `access.refuse_if_locked_out`, and main.tests races the two.
-// - A sail is promised or sold twice. The index `sail_is_promised_once` refuses that, and
-//   test/two_copies.py races orders between two servers.
-// - An order isn't the true offer, or differs from the total, edges, cloth weight or fittings that
-//   its customer sent. Those are claims on `order.Terms.new`, whose inputs are read in the
-//   transaction that saves the order.
-// - An order changes in more than its status or is removed, or a held sail is corrected or removed.
-//   database.stet has a rule against each.
-// - A sail that may have been altered goes back on offer. That's a claim in order.stet.
-// - An order is reopened for a sail that has gone, or that differs from the order's copy in more
-//   than its name and price. That's a claim on `Terms.refusal_to_reopen`, whose sail is read in the
-//   transaction that reopens the order.
-// - A customer reopens an order, or reopening changes its total. The claims below keep that route
-//   to staff, and the database lets only an order's status change.
-// - A customer sees or changes another's order. They only reach orders by `access.own_orders`, and
-//   main.tests tries each route.
+// This is what must never happen, and what stops it. The numbers are those of NOTES.md's rules.
+//
+// Sails and offers
+// 1. A sail is stocked whose edges can't form a triangle. `shape.Edges` can't hold such lengths,
+//    and the table has a constraint too. Nor can `sail.NewSail` hold an area well off its sail.
+// 2. A recut sail goes outside its old outline, or its cut crosses an uncuttable area. Each cut has
+//    to pass `Cut.applied_to`, and cut_safety.stet proves that it then does neither.
+// 3. A quote differs from the sail's price plus its alterations. That's a claim on `quote.Quote`.
+// 4. A sail is offered that doesn't fit or is of the other type, or with a cut when raising would
+//    do, or with work left off its quote or wrongly priced, or it's turned down for a false reason.
+//    Those are claims on `Offer.new`.
+//
+// Orders
+// 5. A sail is promised or sold twice. The index `sail_is_promised_once` refuses that, and
+//    test/two_copies.py races orders between two servers. A claim in order.stet keeps a sail that
+//    was sold, or may have been altered, from going back on offer.
+// 6. An order isn't the true offer, or differs from what its customer sent. Those are claims on
+//    `order.Terms.new`, whose inputs are read in the transaction that saves the order. Afterwards,
+//    database.stet's rules let only its status change, refuse to remove it, and refuse to correct
+//    or remove the sail that it holds.
+// 7. An order is reopened for a sail that has gone, or that differs from the order's copy in more
+//    than its name and price. That's a claim on `Terms.refusal_to_reopen`, whose sail is read in
+//    the transaction that reopens the order.
+//
+// Access
+// 8. A customer changes the stock or the rates, or reaches another's boat. A statement can only
+//    name a table through access.stet, the claims below cover every route, and main.tests tries
+//    each.
+// 9. A customer reopens an order, or sees or changes another's. The claims below keep reopening to
+//    staff, a customer only reaches orders by `access.own_orders`, and main.tests tries each
+//    route.
+// 10. Anything but the current ADMIN_TOKEN signs in as account 1, or a token works after it's been
+//    ended or replaced. `access.sign_in` has a claim against the first, and reads an account's one
+//    hash afresh. Each change of a token calls `access.refuse_if_locked_out`, so staff whose own
+//    has ended can't get another by a request that was on its way. main.tests races the two.
+// 11. An account can sign in without the list showing it. The list reads the same hash as sign-in
+//    does, and main.tests compares both with a model.
+//
+// Nor may sails with many uncuttable areas make every customer's matches time out.
+// test/large_loft.py checks that the search's time grows only in step with them.
 
 import cores
 import keys
