@@ -9,8 +9,8 @@ import server/scenarios { Reply, TestClient, anonymous, as_user, kill, start, wa
 import server/test_db
 import server/two_worlds
 import ./scenes {
-  account, add_account, add_customer, add_staff, admin, boat, edges, is_saved, new_order, of_type,
-  sail, uncuttable, with_server, with_token,
+  account, add_account, add_customer, add_staff, admin, boat, edges, is_saved, patch, place,
+  rates_with, sail, with_server, with_token,
 }
 
 with scenarios
@@ -47,7 +47,7 @@ test "staff who were added by the route can do all that the first can, until the
     clerk = add_staff("clerk")
     expect clerk.post("/sails", sail()).status() == 201
     expect clerk.put("/sails/1", sail(price: 1)).status() == 200
-    expect clerk.put("/rates", rates_with_ring_at(4000)).status() == 200
+    expect clerk.put("/rates", rates_with("ring_cents", 4000)).status() == 200
 
     ann = add_account("ann", "customer", added_by: clerk)
     expect ann.get("/sails/1").int_at("price_cents") == 1
@@ -457,7 +457,7 @@ test "the stock, the boats and the rates outlast a restart" {
   with_server(() => {
     ann = add_customer("ann")
     _ = admin().post("/sails", sail(edges(9000, 9657, 3500)))
-    _ = admin().put("/rates", rates_with_ring_at(4000))
+    _ = admin().put("/rates", rates_with("ring_cents", 4000))
     _ = ann.post("/boats", boat())
 
     kill()
@@ -496,20 +496,21 @@ test "a customer sees each sail's shape, and only staff correct or remove it" {
 
 test "a sail's fittings and reinforced areas are kept, and an area has to be on the sail" {
   with_server(() => {
-    patch = uncuttable([(-10, -10), (400, 0), (0, 600)])
-    path = "/sails/{admin().post("/sails", sail(areas: patch)).int_at("id")}"
-    expect admin().get(path).json_at("reinforced_areas.0") == patch
+    corners = [(-10, -10), (400, 0), (0, 600)]
+    at_tack = patch(corners)
+    path = "/sails/{admin().post("/sails", sail(areas: [at_tack])).int_at("id")}"
+    expect admin().get(path).json_at("reinforced_areas.0") == at_tack
     expect admin().get(path).text_at("fittings.luff") == "slides"
 
-    swapped = uncuttable([(7000, 0), (7000, 300), (8000, 0)])
-    refused = admin().put(path, sail(areas: swapped))
+    swapped = patch([(7000, 0), (7000, 300), (8000, 0)])
+    refused = admin().put(path, sail(areas: [swapped]))
     expect refused.status() == 400 and refused.contains("off the sail")
 
-    for bad in [uncuttable([(0, 0), (9, 9)]), patch.replace(`"uncuttable":true,`, "")] {
-      expect admin().put(path, sail(areas: bad)).status() == 400
+    for bad in [patch([(0, 0), (9, 9)]), patch(corners, uncuttable: none)] {
+      expect admin().put(path, sail(areas: [bad])).status() == 400
     }
 
-    expect admin().put(path, sail().replace("headboard", "hanks")).status() == 400
+    expect admin().put(path, sail(head: "hanks")).status() == 400
     expect admin().put(path, sail()).status() == 200
     expect admin().get(path).int_at("reinforced_areas.size") == 0
   })
@@ -527,11 +528,11 @@ test "an area may be 25 mm past an edge or a corner, and no more" {
       ((3020, -15), (3021, -15)),    // the clew
       ((-7, 8024), (-25, 8130)),     // This is within 25 mm of the luff's line and the leech's.
     ] {
-      allowed = sail(areas: uncuttable([(100, 100), (200, 100), near]))
+      allowed = sail(areas: [patch([(100, 100), (200, 100), near])])
       expect admin().post("/sails", allowed).status() == 201
       expect admin().put("/sails/1", allowed).status() == 200
 
-      mistyped = sail(areas: uncuttable([(100, 100), (200, 100), far]))
+      mistyped = sail(areas: [patch([(100, 100), (200, 100), far])])
       for refused in [admin().post("/sails", mistyped), admin().put("/sails/1", mistyped)] {
         expect refused.status() == 400 and refused.contains("off the sail")
       }
@@ -542,7 +543,7 @@ test "an area may be 25 mm past an edge or a corner, and no more" {
 test "a sail that an earlier build saved with an area past its head is still matched and corrected" {
   with_server(() => {
     ann = add_customer("ann")
-    _ = admin().post("/sails", sail(areas: uncuttable([(0, 7500), (100, 7500), (-25, 7777)])))
+    _ = admin().post("/sails", sail(areas: [patch([(0, 7500), (100, 7500), (-25, 7777)])]))
     _ = ann.post("/boats", boat())
     with db.Pool = db.new_pool(), db.Db = test_db.of_scene() {
       db.transaction(
@@ -563,8 +564,8 @@ test "a sail that an earlier build saved with an area past its head is still mat
 test "a sail may have 32 areas of 16 points, and no more" {
   with_server(() => {
     for (areas, points, status) in [(32, 16, 201), (33, 16, 400), (32, 17, 400)] {
-      area = uncuttable(List.filled_by(points, at => (10 * at, at * at)))
-      sent = sail(areas: List.filled(areas, area).join(","))
+      area = patch(List.filled_by(points, at => (10 * at, at * at)))
+      sent = sail(areas: List.filled(areas, area))
       expect admin().post("/sails", sent).status() == status
     }
   })
@@ -573,12 +574,12 @@ test "a sail may have 32 areas of 16 points, and no more" {
 test "a customer enters, corrects and removes a boat" {
   with_server(() => {
     ann = add_customer("ann")
-    path = "/boats/{ann.post("/boats", boat(more: `, "fittings": {"luff": "hanks"}`)).int_at("id")}"
+    path = "/boats/{ann.post("/boats", boat(luff: "hanks")).int_at("id")}"
     expect ann.get(path).json_at("fittings") == `{"luff":"hanks"}`
     expect ann.get(path).int_at("min_fill_percent") == 70
 
     expect ann.put(path, boat(edges(8000, 5000, 3000))).status() == 400
-    expect ann.put(path, boat(more: `, "min_cloth_gsm": 9, "max_cloth_gsm": 8`)).status() == 400
+    expect ann.put(path, boat(min_cloth_gsm: 9, max_cloth_gsm: 8)).status() == 400
     expect ann.put(path, boat(edges(7000, 7500, 3000))).status() == 200
     expect ann.get("/boats").int_at("items.0.space.luff_mm") == 7000
     expect ann.get(path).json_at("fittings") == "\{}"
@@ -587,16 +588,20 @@ test "a customer enters, corrects and removes a boat" {
   })
 }
 
-test "a sail or a boat may give a type, which is shown only while it does" {
-  (path, body) = each(("/sails", sail()), ("/boats", boat()))
-  with_server(() => {
-    expect admin().post(path, of_type("spinnaker", body)).status() == 400
-    expect admin().post(path, of_type("jib", body)).text_at("sail_type") == "jib"
-    expect not admin().post(path, body).contains("sail_type")
+fn body_for(path: Str, sail_type: Text?) -> Text {
+  if path == "/sails" { sail(sail_type: sail_type) } else { boat(sail_type: sail_type) }
+}
 
-    expect admin().put("{path}/2", of_type("spinnaker", body)).status() == 400
-    expect admin().put("{path}/2", of_type("main", body)).text_at("sail_type") == "main"
-    expect admin().put("{path}/1", body).status() == 200
+test "a sail or a boat may give a type, which is shown only while it does" {
+  path = each("/sails", "/boats")
+  with_server(() => {
+    expect admin().post(path, body_for(path, "spinnaker")).status() == 400
+    expect admin().post(path, body_for(path, "jib")).text_at("sail_type") == "jib"
+    expect not admin().post(path, body_for(path, none)).contains("sail_type")
+
+    expect admin().put("{path}/2", body_for(path, "spinnaker")).status() == 400
+    expect admin().put("{path}/2", body_for(path, "main")).text_at("sail_type") == "main"
+    expect admin().put("{path}/1", body_for(path, none)).status() == 200
 
     listed = admin().get(path)
     expect not listed.json_at("items.0").contains("sail_type")
@@ -649,23 +654,19 @@ test "when a customer adds two boats at once, only one gets the last of their 10
   })
 }
 
-fn rates_with_ring_at(cents: Int) -> Text {
-  admin().get("/rates").body.replace(`"ring_cents":3500`, "\"ring_cents\":{cents}")
-}
-
 test "only staff change the rates" {
   with_server(() => {
     ann = add_customer("ann")
-    expect ann.put("/rates", rates_with_ring_at(0)).status() == 403
-    expect admin().put("/rates", rates_with_ring_at(-1)).status() == 400
-    expect admin().put("/rates", rates_with_ring_at(4000)).status() == 200
+    expect ann.put("/rates", rates_with("ring_cents", 0)).status() == 403
+    expect admin().put("/rates", rates_with("ring_cents", -1)).status() == 400
+    expect admin().put("/rates", rates_with("ring_cents", 4000)).status() == 200
     expect ann.get("/rates").int_at("ring_cents") == 4000
   })
 }
 
 test "when staff set the rates at once, one price list is left" {
   with_server(() => {
-    lists = [rates_with_ring_at(1), rates_with_ring_at(2)]
+    lists = [rates_with("ring_cents", 1), rates_with("ring_cents", 2)]
     expect tasks.map_index(2, i => admin().put("/rates", lists[i]).status()) == [200, 200]
     expect lists.has(admin().get("/rates").body)
   })
@@ -698,10 +699,10 @@ test "new fittings are quoted at today's rates" {
   with_server(() => {
     ann = add_customer("ann")
     _ = admin().post("/sails", sail())
-    _ = ann.post("/boats", boat(more: `, "fittings": {"head": "ring"}`))
+    _ = ann.post("/boats", boat(head: "ring"))
     expect ann.get("/boats/1/matches").int_at("items.0.quote.total_cents") == 43_500
 
-    _ = admin().put("/rates", rates_with_ring_at(4000))
+    _ = admin().put("/rates", rates_with("ring_cents", 4000))
     listed = ann.get("/boats/1/matches")
     expect listed.text_at("items.0.kind") == "new_fittings"
     expect listed.int_at("items.0.quote.price_cents") == 40_000
@@ -724,7 +725,7 @@ test "an oversized sail is listed with its cut, until staff mark an area that's 
     expect listed.json_at("items.0.cut.to") == `{"edge":"luff","from_kept_corner_mm":8000}`
     expect listed.int_at("items.0.quote.total_cents") == 71_316
 
-    _ = admin().put("/sails/1", sail(oversized, areas: uncuttable([(0, 8900), (3400, 0), (0, 0)])))
+    _ = admin().put("/sails/1", sail(oversized, areas: [patch([(0, 8900), (3400, 0), (0, 0)])]))
     expect ann.get("/boats/1/matches").int_at("total") == 0
     expect ann.get("/boats/1/matches/1").text_at("reason") == "no_cut_fits"
   })
@@ -752,7 +753,7 @@ test "matches that cost the same are in the order that they were recorded, acros
     _ = ann.post("/boats", boat())
 
     // Postgres moves a row that's corrected, but it keeps its place here.
-    expect admin().put("/sails/1", kinds[1].replace("Dacron", "Nylon")).status() == 200
+    expect admin().put("/sails/1", sail(name: "Nylon main", price: 71_316)).status() == 200
 
     var listed = List<Int>()
     for offset in 0..120 by 30 {
@@ -777,7 +778,7 @@ fn with_stock(scene: fn()) {
 fn order_new_sail(staff: TestClient, customer: TestClient) -> Text {
   boat_id = customer.get("/boats").int_at("items.0.id")
   sail_id = staff.post("/sails", sail()).int_at("id")
-  "/orders/{customer.post("/orders", new_order(boat_id, sail_id, 40_000)).int_at("id")}"
+  "/orders/{place(customer, boat_id, sail_id, 40_000).int_at("id")}"
 }
 
 // This leaves the same sails available as it found, or the other customer's matches would change.
@@ -845,7 +846,7 @@ test "nothing that others are sent depends on a customer's boat" {
       owner: ann,
       outsiders: [bo, add_staff("clerk"), anonymous()],
       () => ann.post("/boats", boat()),
-      () => ann.post("/boats", boat(edges(5000, 5385, 2000), `, "min_cloth_gsm": 300`, "Tern")),
+      () => ann.post("/boats", boat(edges(5000, 5385, 2000), name: "Tern", min_cloth_gsm: 300)),
     )
   })
 }
@@ -874,10 +875,10 @@ test "nothing tells a customer who else holds a sail" {
     _ = worlds.secretly_either(
       owner: ann,
       outsiders: [cy, anonymous()],
-      () => ann.post("/orders", new_order(1, 1, 40_000)),
-      () => bo.post("/orders", new_order(2, 1, 40_000)),
+      () => place(ann, 1, 1, 40_000),
+      () => place(bo, 2, 1, 40_000),
     )
-    for sail_id in [1, 2] { _ = cy.post("/orders", new_order(3, sail_id, 40_000)) }
+    for sail_id in [1, 2] { _ = place(cy, 3, sail_id, 40_000) }
   })
 }
 

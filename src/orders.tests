@@ -7,36 +7,28 @@ import server/test_db
 import ./database
 import ./main
 import ./scenes {
-  add_customer, add_staff, admin, boat, edges, is_saved, of_type, sail, with_server,
+  add_boat_owner, add_customer, add_staff, admin, boat, edges, is_saved, patch, place, rates_with,
+  sail, with_server,
 }
 
 with scenarios
 
 with Keys, keys.KeyChecks = scenes.server_keys()
 
-fn boat_with_slides(name: Str) -> Text {
-  boat(more: `, "fittings": {"luff": "slides"}`, name: name)
-}
-
 // For either boat, sail 1 is a recut at 71,316, 2 is direct at 50,000, 3 needs new fittings at
 // 41,200, and 4 is too small. Returns Buyer, who has boat 1, and Rival, who has boat 2.
 fn open_loft() -> (TestClient, TestClient) {
-  (buyer, rival) = (add_customer("Buyer"), add_customer("Rival"))
-  _ = buyer.post("/boats", boat_with_slides("Petrel"))
-  _ = rival.post("/boats", boat_with_slides("Tern"))
+  buyer = add_boat_owner("Buyer", boat(name: "Petrel", luff: "slides"))
+  rival = add_boat_owner("Rival", boat(name: "Tern", luff: "slides"))
   _ = admin().post("/sails", sail(edges(9000, 9657, 3500)))
   _ = admin().post("/sails", sail(price: 50_000))
-  _ = admin().post("/sails", sail(price: 30_000).replace("slides", "bolt_rope"))
+  _ = admin().post("/sails", sail(price: 30_000, luff: "bolt_rope"))
   _ = admin().post("/sails", sail(edges(4000, 4272, 1500), price: 10_000))
   (buyer, rival)
 }
 
 fn add_sails_like_2(count: Int) {
   for _ in 0..count { _ = admin().post("/sails", sail(price: 50_000)) }
-}
-
-fn place(customer: TestClient, boat_id: Int, sail_id: Int, total: Int) -> Reply {
-  customer.post("/orders", scenes.new_order(boat_id, sail_id, total))
 }
 
 // The order's status, or the code of a 409, or else the HTTP status.
@@ -128,7 +120,7 @@ test "a held sail is in nobody's matches, and can't be corrected or removed" {
     expect matching_sails(buyer, 1) == [3, 2] and matching_sails(rival, 2) == [3, 2]
 
     // Its cloth is too light for boat 3 as well.
-    _ = rival.post("/boats", boat(more: `, "min_cloth_gsm": 300`))
+    _ = rival.post("/boats", boat(min_cloth_gsm: 300))
     for (customer, boat_id) in [(buyer, 1), (rival, 2), (rival, 3)] {
       expect customer.get("/boats/{boat_id}/matches/1").body == `{"matches":false,"reason":"taken"}`
       expect outcome(place(customer, boat_id, 1, 71_316)) == "sail_taken"
@@ -201,7 +193,7 @@ test "when ten customers order one sail at once, one of them gets it" {
   with_server(() => {
     add_sails_like_2(1)
     customers = List.filled_by(10, at => add_customer("customer {at}"))
-    for customer in customers { _ = customer.post("/boats", boat_with_slides("Petrel")) }
+    for customer in customers { _ = customer.post("/boats", boat(luff: "slides")) }
 
     outcomes = tasks.map_index(10, at => outcome(place(customers[at], at + 1, 1, 50_000)))
     expect outcomes.filter(got => got != "sail_taken") == ["placed"]
@@ -300,18 +292,12 @@ test "a customer can't cancel another's order, or take any other step whatever t
   })
 }
 
-fn set_cut_cents(cents: Int) {
-  rates = admin().get("/rates")
-  changed = rates.body.replace("\"cut_cents\":{rates.int_at("cut_cents")}", "\"cut_cents\":{cents}")
-  expect admin().put("/rates", changed).int_at("cut_cents") == cents
-}
-
 test "a sail is ordered, cancelled, ordered at a new price and collected, and both orders stay as they were" {
   with_server(() => {
     (buyer, rival) = open_loft()
     first = place(buyer, 1, 1, 71_316)
-    set_cut_cents(7000)
-    expect buyer.put("/boats/1", boat_with_slides("Fulmar")).status() == 200
+    expect admin().put("/rates", rates_with("cut_cents", 7000)).int_at("cut_cents") == 7000
+    expect buyer.put("/boats/1", boat(name: "Fulmar", luff: "slides")).status() == 200
     expect buyer.get("/orders/1").body == first.body
 
     expect send_step(buyer, 1, "cancel") == "cancelled"
@@ -445,9 +431,9 @@ test "staff reopen an order just as it was placed, whatever has become of the ra
     for customer in [buyer, rival] { expect send_step(customer, 1, "reopen") == "403" }
     expect outcome(buyer.get("/orders/1")) == "cancelled" and stock(buyer).has((1, true))
 
-    set_cut_cents(7000)
+    expect admin().put("/rates", rates_with("cut_cents", 7000)).int_at("cut_cents") == 7000
     expect buyer.get("/boats/1/matches/1").int_at("offer.quote.total_cents") == 72_316
-    expect buyer.put("/boats/1", boat_with_slides("Fulmar")).status() == 200
+    expect buyer.put("/boats/1", boat(name: "Fulmar", luff: "slides")).status() == 200
     reopened = admin().post("/orders/1/reopen", "")
     expect reopened.status() == 200 and reopened.body == placed
     expect send_step(admin(), 1, "reopen") == "wrong_status"
@@ -534,17 +520,17 @@ test "any correction to its sail but a new name or price stops an order from bei
     expect send_step(buyer, 1, "cancel") == "cancelled"
 
     lengths = edges(9000, 9657, 3500)
-    across_cut = scenes.uncuttable([(1400, 3900), (1600, 3900), (1500, 4200)])
-    at_tack = scenes.uncuttable([(0, 0), (400, 0), (0, 600)])
+    across_cut = patch([(1400, 3900), (1600, 3900), (1500, 4200)])
+    at_tack = [(0, 0), (400, 0), (0, 600)]
     for changed in [
-      sail(lengths, areas: across_cut),
-      sail(lengths, areas: at_tack),
-      sail(lengths, areas: at_tack.replace("true", "false")),
+      sail(lengths, areas: [across_cut]),
+      sail(lengths, areas: [patch(at_tack)]),
+      sail(lengths, areas: [patch(at_tack, uncuttable: false)]),
       sail(edges(9600, 10_400, 4000)),
-      sail(lengths).replace("headboard", "ring"),
+      sail(lengths, head: "ring"),
       sail(edges(7000, 7826, 3500)),
-      sail(lengths).replace("slides", "hanks"),
-      sail(lengths).replace("280", "281"),
+      sail(lengths, luff: "hanks"),
+      sail(lengths, cloth_gsm: 281),
     ] {
       expect admin().put("/sails/1", changed).status() == 200
       expect send_step(admin(), 1, "reopen") == "sail_changed"
@@ -555,7 +541,7 @@ test "any correction to its sail but a new name or price stops an order from bei
     expect send_step(admin(), 1, "reopen") == "sail_taken"
     expect send_step(rival, 2, "cancel") == "cancelled"
 
-    harmless = sail(lengths, price: 90_000).replace("Dacron main", "Old main")
+    harmless = sail(lengths, name: "Old main", price: 90_000)
     expect admin().put("/sails/1", harmless).status() == 200
     expect admin().post("/orders/1/reopen", "").body == placed
   })
@@ -610,91 +596,79 @@ test "a retry doesn't reopen an order that has been cancelled again" {
   })
 }
 
-fn boat_with_headboard(more: Str = "") -> Text {
-  boat(more: `, "fittings": {"head": "headboard", "luff": "slides"}` + more)
-}
-
-// Returns Buyer, who has boat 1.
-fn open_empty_loft() -> TestClient {
-  buyer = add_customer("Buyer")
-  _ = buyer.post("/boats", boat_with_headboard())
-  buyer
-}
-
 test "a jib is neither offered nor sold as a mainsail, unless it or the boat gives no type" {
   with_server(() => {
-    (buyer, rival) = (open_empty_loft(), add_customer("Rival"))
-    hanked = sail().replace("headboard", "ring").replace("slides", "hanks")
-    for body in [of_type("main", sail()), of_type("jib", hanked), hanked] {
+    buyer = add_boat_owner("Buyer", boat(head: "headboard", luff: "slides"))
+    for body in [
+      sail(sail_type: "main"),
+      sail(sail_type: "jib", head: "ring", luff: "hanks"),
+      sail(head: "ring", luff: "hanks"),
+    ] {
       expect admin().post("/sails", body).status() == 201
     }
 
     expect matching_sails(buyer, 1) == [1, 2, 3]
     expect ints_in(buyer.get("/boats/1/matches"), "quote.total_cents") == [40_000, 60_200, 60_200]
 
-    expect buyer.put("/boats/1", of_type("main", boat_with_headboard())).status() == 200
+    typed = boat(sail_type: "main", head: "headboard", luff: "slides")
+    expect buyer.put("/boats/1", typed).status() == 200
     expect matching_sails(buyer, 1) == [1, 3]
     expect buyer.get("/boats/1/matches/2").body == `{"matches":false,"reason":"wrong_type"}`
     expect outcome(place(buyer, 1, 2, 60_200)) == "no_match"
 
-    _ = buyer.put("/boats/1", of_type("main", boat_with_headboard(`, "min_cloth_gsm": 300`)))
+    heavier = boat(sail_type: "main", min_cloth_gsm: 300, head: "headboard", luff: "slides")
+    _ = buyer.put("/boats/1", heavier)
     expect buyer.get("/boats/1/matches/2").text_at("reason") == "wrong_type"
     expect buyer.get("/boats/1/matches/1").text_at("reason") == "cloth_too_light"
 
-    _ = rival.post("/boats", boat_with_headboard())
+    rival = add_boat_owner("Rival", boat(head: "headboard", luff: "slides"))
     expect place(rival, 2, 2, 60_200).text_at("sail.sail_type") == "jib"
     expect buyer.get("/boats/1/matches/2").text_at("reason") == "taken"
   })
 }
 
-// Orders sail 1 for boat 1, with more of the offer than its total.
-fn place_as_seen(customer: TestClient, total: Int, fields: [(Str, Str)]) -> Text {
-  more = fields.map(((name, value)) => ", \"{name}\": {value}").join("")
-  outcome(customer.post("/orders", scenes.new_order(1, 1, total).replace("}", "{more}}")))
-}
-
 test "a sail that's corrected after it was shown isn't sold as it was, even at the same total" {
   with_server(() => {
-    buyer = open_empty_loft()
+    buyer = add_boat_owner("Buyer", boat(head: "headboard", luff: "slides"))
     _ = admin().post("/sails", sail())
     shown = buyer.get("/boats/1/matches/1")
     (lengths, fittings) = (shown.json_at("offer.edges"), shown.json_at("offer.fittings"))
-    seen: List<(Str, Str)> = [("edges", lengths), ("cloth_gsm", "280"), ("fittings", fittings)]
+    cloth_gsm = 280
 
     for corrected in [
       sail(edges(6800, 7262, 2550)),
-      sail().replace("280", "150"),
-      sail().replace(`"tack": "ring"`, `"tack": "webbing_loop"`),
+      sail(cloth_gsm: 150),
+      sail(tack: "webbing_loop"),
     ] {
       expect admin().put("/sails/1", corrected).status() == 200
       expect buyer.get("/boats/1/matches/1").int_at("offer.quote.total_cents") == 40_000
-      expect place_as_seen(buyer, 40_000, seen) == "quote_changed"
+      expect outcome(place(buyer, 1, 1, 40_000, lengths, cloth_gsm, fittings)) == "quote_changed"
       expect listed_orders(admin()).is_empty() and stock(buyer) == [(1, true)]
     }
 
-    _ = admin().put("/sails/1", sail().replace("Dacron main", "Old main"))
-    expect place_as_seen(buyer, 40_000, seen) == "placed"
+    _ = admin().put("/sails/1", sail(name: "Old main"))
+    expect outcome(place(buyer, 1, 1, 40_000, lengths, cloth_gsm, fittings)) == "placed"
   })
 }
 
 test "an order's edges are the finished sail's, and it sends each part whole or not at all" {
   with_server(() => {
-    buyer = open_empty_loft()
+    buyer = add_boat_owner("Buyer", boat(head: "headboard", luff: "slides"))
     _ = admin().post("/sails", sail(edges(9000, 9657, 3500)))
-    expect place_as_seen(buyer, 71_316, [("edges", edges(9000, 9657, 3500))]) == "quote_changed"
-    expect place_as_seen(buyer, 71_316, [("cloth_gsm", "0")]) == "quote_changed"
+    expect outcome(place(buyer, 1, 1, 71_316, lengths: edges(9000, 9657, 3500))) == "quote_changed"
+    expect outcome(place(buyer, 1, 1, 71_316, cloth_gsm: 0)) == "quote_changed"
 
-    expect place_as_seen(buyer, 71_316, [("edges", `{"luff_mm": 8000}`)]) == "400"
-    expect place_as_seen(buyer, 71_316, [("edges", edges(8000, 5000, 3000))]) == "400"
-    expect place_as_seen(buyer, 71_316, [("fittings", `{"luff": "slides"}`)]) == "400"
+    expect outcome(place(buyer, 1, 1, 71_316, lengths: `{"luff_mm": 8000}`)) == "400"
+    expect outcome(place(buyer, 1, 1, 71_316, lengths: edges(8000, 5000, 3000))) == "400"
+    expect outcome(place(buyer, 1, 1, 71_316, fittings: `{"luff": "slides"}`)) == "400"
 
-    expect place_as_seen(buyer, 71_316, [("edges", edges(8000, 8544, 3000))]) == "placed"
+    expect outcome(place(buyer, 1, 1, 71_316, lengths: edges(8000, 8544, 3000))) == "placed"
     expect send_step(buyer, 1, "cancel") == "cancelled"
-    expect place_as_seen(buyer, 71_316, []) == "placed"
+    expect outcome(place(buyer, 1, 1, 71_316)) == "placed"
   })
 }
 
-fn tack_patch() -> Text { scenes.uncuttable([(0, 0), (400, 0), (0, 400)]) }
+fn tack_patch() -> Text { patch([(0, 0), (400, 0), (0, 400)]) }
 
 // Of the offer in an order, or in the reply about one sail.
 fn raised_mm(reply: Reply) -> Int? {
@@ -707,7 +681,7 @@ fn record_and_match(customer: TestClient, body: Str) -> Reply {
 
 test "a sail that hangs a little low is raised by the least that will do, at no charge" {
   with_server(() => {
-    buyer = open_empty_loft()
+    buyer = add_boat_owner("Buyer", boat(head: "headboard", luff: "slides"))
     cases: List<(Text, Int?)> = [
       (edges(7800, 8330, 2900), 7),
       (edges(7997, 8544, 3000), 1),
@@ -717,8 +691,8 @@ test "a sail that hangs a little low is raised by the least that will do, at no 
       (edges(7994, 8511, 2900), 6),  // Its head is then at the space's.
     ]
     for (lengths, least) in cases {
-      for areas in [tack_patch(), ""] {
-        found = record_and_match(buyer, sail(lengths, areas: areas))
+      for body in [sail(lengths, areas: [tack_patch()]), sail(lengths)] {
+        found = record_and_match(buyer, body)
         expect found.text_at("offer.kind") == "direct" and raised_mm(found) == least
         expect found.json_at("offer.edges") == lengths and not found.body.contains(`"cut"`)
         expect found.int_at("offer.quote.total_cents") == 40_000
@@ -732,7 +706,8 @@ test "a sail that hangs a little low is raised by the least that will do, at no 
 test "a sail is still recut if it would have to go up over 100 mm, or past the space's head" {
   (lengths, total) = each((edges(7800, 8418, 2902), 57_293), (edges(7995, 8512, 2900), 57_346))
   with_server(() => {
-    found = record_and_match(open_empty_loft(), sail(lengths))
+    buyer = add_boat_owner("Buyer", boat(head: "headboard", luff: "slides"))
+    found = record_and_match(buyer, sail(lengths))
     expect found.text_at("offer.cut.new_edge") == "foot" and raised_mm(found) is none
     expect found.int_at("offer.quote.total_cents") == total
   })
@@ -740,8 +715,8 @@ test "a sail is still recut if it would have to go up over 100 mm, or past the s
 
 test "a raised sail may need new fittings, and its order keeps how far it's raised" {
   with_server(() => {
-    buyer = open_empty_loft()
-    found = record_and_match(buyer, sail(edges(7990, 8540, 2995)).replace("slides", "bolt_rope"))
+    buyer = add_boat_owner("Buyer", boat(head: "headboard", luff: "slides"))
+    found = record_and_match(buyer, sail(edges(7990, 8540, 2995), luff: "bolt_rope"))
     expect found.text_at("offer.kind") == "new_fittings" and raised_mm(found) == 6
 
     expect outcome(place(buyer, 1, 1, 51_186)) == "placed"
@@ -755,9 +730,9 @@ test "a raised sail may need new fittings, and its order keeps how far it's rais
 
 test "an order isn't reopened with a needless cut or an old copy of its sail, until that's put back" {
   lengths = edges(9000, 9657, 3500)
-  corrected = each(sail(), sail(lengths, areas: tack_patch()), of_type("main", sail(lengths)))
+  corrected = each(sail(), sail(lengths, areas: [tack_patch()]), sail(lengths, sail_type: "main"))
   with_server(() => {
-    buyer = open_empty_loft()
+    buyer = add_boat_owner("Buyer", boat(head: "headboard", luff: "slides"))
     _ = admin().post("/sails", sail(lengths))
     placed = place(buyer, 1, 1, 71_316).body
     expect send_step(buyer, 1, "cancel") == "cancelled"
@@ -766,7 +741,7 @@ test "an order isn't reopened with a needless cut or an old copy of its sail, un
     expect send_step(admin(), 1, "reopen") == "sail_changed"
     expect outcome(buyer.get("/orders/1")) == "cancelled" and stock(buyer) == [(1, true)]
 
-    _ = admin().put("/sails/1", sail(lengths, price: 45_000).replace("Dacron main", "Old main"))
+    _ = admin().put("/sails/1", sail(lengths, name: "Old main", price: 45_000))
     reopened = admin().post("/orders/1/reopen", "")
     expect reopened.status() == 200 and reopened.body == placed
   })
@@ -774,8 +749,8 @@ test "an order isn't reopened with a needless cut or an old copy of its sail, un
 
 test "an order isn't reopened to charge for a fitting that its sail now has" {
   with_server(() => {
-    buyer = open_empty_loft()
-    _ = admin().post("/sails", sail().replace("slides", "bolt_rope"))
+    buyer = add_boat_owner("Buyer", boat(head: "headboard", luff: "slides"))
+    _ = admin().post("/sails", sail(luff: "bolt_rope"))
     _ = place(buyer, 1, 1, 51_200)
     expect send_step(buyer, 1, "cancel") == "cancelled"
 
@@ -919,7 +894,7 @@ test "orders, their steps and the stock agree with a plain model" (actions: Acti
   set_time_limit(5m)
   with_server(() => {
     (buyer, rival) = open_loft()
-    _ = admin().post("/boats", boat_with_slides("Launch"))
+    _ = admin().post("/boats", boat(name: "Launch", luff: "slides"))
     var model = ModelLoft { people: [buyer, rival, admin()], sail_ids: [1, 2, 3, 4] }
 
     // Chance seldom gets an order as far as `ready`, so it starts with one at each stage.

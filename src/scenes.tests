@@ -1,9 +1,9 @@
 // The server, clients and request bodies that the tests of routes share.
-import json
+import json { Json }
 import keys { FakeKeys }
 import sql
 import server/db { Schema }
-import server/scenarios { TestClient, as_user }
+import server/scenarios { Reply, TestClient, as_user }
 import server/test_db
 import ./database
 import ./main
@@ -36,35 +36,116 @@ pub fn add_customer(name: Str) -> TestClient { add_account(name, "customer") }
 
 pub fn add_staff(name: Str) -> TestClient { add_account(name, "staff") }
 
+// Adds a customer, who enters that boat.
+pub fn add_boat_owner(name: Str, owned_boat: Str = boat()) -> TestClient {
+  customer = add_customer(name)
+  expect customer.post("/boats", owned_boat).status() == 201
+  customer
+}
+
 pub fn edges(luff: Int, leech: Int, foot: Int) -> Text {
   json.object().int("luff_mm", luff).int("leech_mm", leech).int("foot_mm", foot).finish()
 }
 
-pub fn sail(lengths: Str = edges(8000, 8544, 3000), price: Int = 40_000, areas: Str = "") -> Text {
-  """
-    \{"name": "Dacron main", "price_cents": {price}, "cloth_gsm": 280, "edges": {lengths},
-      "fittings": \{"head": "headboard", "tack": "ring", "clew": "ring",
-        "luff": "slides", "foot": "plain"},
-      "reinforced_areas": [{areas}]}
-    """
+// Each value is JSON, and a member whose value is none is left out.
+fn object_of(members: [(Str, Text?)]) -> Text {
+  var object = json.object()
+  for (name, value) in members {
+    if value is some(given) { object = object.raw(name, given) }
+  }
+
+  object.finish()
 }
 
-pub fn uncuttable(outline: [(Int, Int)]) -> Text {
+fn encoded<T: Json>(value: T?) -> Text? { json.encode(try value) }
+
+pub fn sail(
+  lengths: Str = edges(8000, 8544, 3000),
+  name: Str = "Dacron main",
+  sail_type: Text? = none,
+  price: Int = 40_000,
+  cloth_gsm: Int = 280,
+  head: Str = "headboard",
+  tack: Str = "ring",
+  luff: Str = "slides",
+  foot: Str = "plain",
+  areas: [Text] = [],
+) -> Text {
+  fittings = json.object()
+    .text("head", head)
+    .text("tack", tack)
+    .text("clew", "ring")
+    .text("luff", luff)
+    .text("foot", foot)
+  object_of([
+    ("name", json.quote(name)),
+    ("sail_type", encoded(sail_type)),
+    ("price_cents", "{price}"),
+    ("cloth_gsm", "{cloth_gsm}"),
+    ("edges", lengths),
+    ("fittings", fittings.finish()),
+    ("reinforced_areas", "[{areas.join(",")}]"),
+  ])
+}
+
+pub fn patch(outline: [(Int, Int)], name: Str = "patch", uncuttable: Bool? = true) -> Text {
   points = outline.map(((x, y)) => json.object().int("x_mm", x).int("y_mm", y).finish())
-  "\{\"name\":\"patch\",\"uncuttable\":true,\"outline\":[{points.join(",")}]}"
+  object_of([
+    ("name", json.quote(name)),
+    ("uncuttable", encoded(uncuttable)),
+    ("outline", "[{points.join(",")}]"),
+  ])
 }
 
-pub fn boat(space: Str = edges(8000, 8544, 3000), more: Str = "", name: Str = "Petrel") -> Text {
-  "\{\"name\": \"{name}\", \"space\": {space}{more}}"
+// `head`, `luff` and `foot` are the fittings that it insists on.
+pub fn boat(
+  space: Str = edges(8000, 8544, 3000),
+  name: Str = "Petrel",
+  sail_type: Text? = none,
+  min_cloth_gsm: Int? = none,
+  max_cloth_gsm: Int? = none,
+  head: Text? = none,
+  luff: Text? = none,
+  foot: Text? = none,
+) -> Text {
+  fittings = object_of([("head", encoded(head)), ("luff", encoded(luff)), ("foot", encoded(foot))])
+  object_of([
+    ("name", json.quote(name)),
+    ("sail_type", encoded(sail_type)),
+    ("space", space),
+    ("min_cloth_gsm", encoded(min_cloth_gsm)),
+    ("max_cloth_gsm", encoded(max_cloth_gsm)),
+    ("fittings", if fittings == `{}` { none } else { fittings }),
+  ])
 }
 
-// Adds a type to a sail's or a boat's body.
-pub fn of_type(sail_type: Str, body: Str) -> Text {
-  "\{\"sail_type\": {json.quote(sail_type)}, {body.trim_prefix("\{")}"
+// Today's rates, with one of them changed.
+pub fn rates_with(rate: Str, cents: Int) -> Text {
+  var rates = json.decode<Map<Text, Int>>(admin().get("/rates").body)
+  expect rates.has(rate)
+  rates[rate] = cents
+  json.encode(rates)
 }
 
-pub fn new_order(boat_id: Int, sail_id: Int, total: Int) -> Text {
-  json.object().int("boat_id", boat_id).int("sail_id", sail_id).int("total_cents", total).finish()
+// The last three are the parts of the offer that an order may send with its total.
+pub fn place(
+  customer: TestClient,
+  boat_id: Int,
+  sail_id: Int,
+  total: Int,
+  lengths: Text? = none,
+  cloth_gsm: Int? = none,
+  fittings: Text? = none,
+) -> Reply {
+  body = object_of([
+    ("boat_id", "{boat_id}"),
+    ("sail_id", "{sail_id}"),
+    ("total_cents", "{total}"),
+    ("edges", lengths),
+    ("cloth_gsm", encoded(cloth_gsm)),
+    ("fittings", fittings),
+  ])
+  customer.post("/orders", body)
 }
 
 pub fn is_saved(update: Sql) -> Bool {
