@@ -1,33 +1,20 @@
 #!/usr/bin/env python3
 """Stocks the built server with many sails, some as large and detailed as it allows, and checks
 every match against geometry that's worked out here, in floats, from the edge lengths alone."""
-import http.client
 import itertools
-import json
 import math
 import os
 import random
-import subprocess
 import time
 from concurrent.futures import ThreadPoolExecutor
+
+from built_server import ADMIN, PORT, call, servers_on
 
 ORDINARY_SAILS = int(os.environ.get("ORDINARY_SAILS", 1000))
 LARGEST_SAILS = int(os.environ.get("LARGEST_SAILS", 100))
 CROWDED_SAILS = int(os.environ.get("CROWDED_SAILS", 600))
-TOKEN = "the-admin-token-for-this-script"
 ENDS = {"luff": ("tack", "head"), "leech": ("head", "clew"), "foot": ("tack", "clew")}
 rng = random.Random(1)
-
-
-def call(method, path, body=None):
-    connection = http.client.HTTPConnection("127.0.0.1", int(os.environ["PORT"]), timeout=60)
-    headers = {"authorization": f"Bearer {TOKEN}", "content-type": "application/json"}
-    connection.request(method, path, body and json.dumps(body), headers)
-    reply = connection.getresponse()
-    text = reply.read()
-    connection.close()
-    assert reply.status < 300, (method, path, reply.status, text)
-    return text and json.loads(text)
 
 
 def corners(edges):
@@ -87,7 +74,7 @@ def add_random_sail(luff, area_count, point_count):
 
 
 def add_sail(edges, areas):
-    return call("POST", "/sails", {
+    return call(ADMIN, "POST", "/sails", {
         "name": "sail", "price_cents": rng.randrange(100_000_001), "cloth_gsm": 280, "edges": edges,
         "fittings": {"head": "ring", "tack": "ring", "clew": "ring", "luff": "slides", "foot": "plain"},
         "reinforced_areas": areas,
@@ -170,21 +157,21 @@ def check_match(match, sail, boat, rates):
 
 
 def check_boat(luff, stock):
-    boat = call("POST", "/boats", {
+    boat = call(ADMIN, "POST", "/boats", {
         "name": "boat", "space": random_edges(luff), "min_fill_percent": 1, "fittings": {"luff": "hanks"},
     })
     path = f"/boats/{boat['id']}/matches?limit=200"
     started = time.monotonic()
-    total = call("GET", path)["total"]
+    total = call(ADMIN, "GET", path)["total"]
     print(f"A {luff} mm luff has {total} matches, found in {time.monotonic() - started:.2f} s")
 
     with ThreadPoolExecutor(6) as pool:
-        pages = pool.map(lambda at: call("GET", f"{path}&offset={at}"), range(0, total, 200))
+        pages = pool.map(lambda at: call(ADMIN, "GET", f"{path}&offset={at}"), range(0, total, 200))
     matches = [match for page in pages for match in page["items"]]
     totals = [match["quote"]["total_cents"] for match in matches]
     assert len({match["sail_id"] for match in matches}) == total and totals == sorted(totals)
     assert any(match["kind"] == "recut" for match in matches)
-    rates = call("GET", "/rates")
+    rates = call(ADMIN, "GET", "/rates")
     for match in matches:
         check_match(match, stock[match["sail_id"]], boat, rates)
     return matches
@@ -195,9 +182,9 @@ def seconds_to_match(boat, sail):
     times = []
     for _ in range(7):
         started = time.monotonic()
-        call("GET", f"/boats/{boat['id']}/matches/{sail['id']}")
+        call(ADMIN, "GET", f"/boats/{boat['id']}/matches/{sail['id']}")
         times.append(time.monotonic() - started)
-    call("DELETE", f"/sails/{sail['id']}")
+    call(ADMIN, "DELETE", f"/sails/{sail['id']}")
     return min(times)
 
 
@@ -206,8 +193,8 @@ def check_time_grows_with_areas():
     orders = [list, lambda areas: areas[::-1], lambda areas: rng.sample(areas, len(areas))]
     for layout, corner, order in itertools.product([bands, chain], ["tack", "head", "clew"], orders):
         edges = random_edges(rng.randrange(9000, 16_000))
-        boat = call("POST", "/boats", {"name": "boat", "space": random_edges(rng.randrange(7000, 8500)),
-                                       "min_fill_percent": 1})
+        space = random_edges(rng.randrange(7000, 8500))
+        boat = call(ADMIN, "POST", "/boats", {"name": "boat", "space": space, "min_fill_percent": 1})
         few, many = (seconds_to_match(boat, add_sail(edges, order(layout(edges, corner, count))))
                      for count in (4, 32))
         assert many <= 12 * few, f"{layout.__name__} from the {corner}: {many / few:.0f} times as long"
@@ -215,31 +202,19 @@ def check_time_grows_with_areas():
 
 def check_crowded_stock():
     """Sails that can't be cut anywhere don't keep a customer from the ones that can."""
-    boat = call("POST", "/boats", {"name": "boat", "space": random_edges(8000)})
+    boat = call(ADMIN, "POST", "/boats", {"name": "boat", "space": random_edges(8000)})
     path = f"/boats/{boat['id']}/matches"
-    before = call("GET", path)
+    before = call(ADMIN, "GET", path)
     for _ in range(CROWDED_SAILS):
         edges = random_edges(12_000)
         add_sail(edges, bands(edges, "tack", 32))
 
     started = time.monotonic()
-    assert call("GET", path) == before and before["total"] > 0
+    assert call(ADMIN, "GET", path) == before and before["total"] > 0
     print(f"With {CROWDED_SAILS} crowded sails too, it took {time.monotonic() - started:.2f} s")
 
 
-def wait_until_ready():
-    for _ in range(300):
-        try:
-            return call("GET", "/rates")
-        except ConnectionError:
-            time.sleep(0.1)
-    raise SystemExit("The server didn't start.")
-
-
-with open("server.log", "w") as log:
-    server = subprocess.Popen([os.environ["PROGRAM"]], env={**os.environ, "ADMIN_TOKEN": TOKEN}, stderr=log)
-try:
-    wait_until_ready()
+with servers_on(PORT):
     sails = [add_random_sail(rng.randrange(5000, 16_000), 6, 4) for _ in range(ORDINARY_SAILS)]
     sails += [add_random_sail(88_000, 32, 16) for _ in range(LARGEST_SAILS)]
     stock = {sail["id"]: sail for sail in sails}
@@ -247,6 +222,3 @@ try:
     assert any("raised_mm" in match for match in matches)
     check_time_grows_with_areas()
     check_crowded_stock()
-finally:
-    server.terminate()
-    server.wait()

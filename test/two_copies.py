@@ -1,39 +1,21 @@
 #!/usr/bin/env python3
 """Races orders between two copies of the built server that share a database, and then orders,
 reopens and lists the largest sails that it allows."""
-import http.client
-import json
 import os
-import subprocess
 import threading
 import time
 from collections import Counter
 from concurrent.futures import ThreadPoolExecutor
 
+from built_server import ADMIN, PORT, call, send, servers_on
+
 ROUNDS = int(os.environ.get("ROUNDS", 20))
-ADMIN = "the-admin-token-for-this-script"
-PORTS = [int(os.environ["PORT"]) + n for n in range(2)]
+PORTS = [PORT, PORT + 1]
 SPACE = {"luff_mm": 8000, "leech_mm": 8544, "foot_mm": 3000}
 SAIL = {
     "name": "sail", "price_cents": 50_000, "cloth_gsm": 280, "edges": SPACE, "reinforced_areas": [],
     "fittings": {"head": "ring", "tack": "ring", "clew": "ring", "luff": "slides", "foot": "plain"},
 }
-
-
-def send(port, token, method, path, body=None):
-    connection = http.client.HTTPConnection("127.0.0.1", port, timeout=60)
-    headers = {"authorization": f"Bearer {token}", "content-type": "application/json"}
-    connection.request(method, path, body and json.dumps(body, ensure_ascii=False).encode(), headers)
-    reply = connection.getresponse()
-    text = reply.read()
-    connection.close()
-    return reply.status, text and json.loads(text)
-
-
-def call(*request):
-    status, reply = send(PORTS[0], *request)
-    assert status < 300, (request[1:3], status, reply)
-    return reply
 
 
 def race(requests):
@@ -42,7 +24,7 @@ def race(requests):
 
     def run(at):
         start.wait()
-        status, reply = send(PORTS[at % 2], *requests[at])
+        status, reply = send(*requests[at], port=PORTS[at % 2])
         return reply["code"] if status == 409 else status
 
     with ThreadPoolExecutor(len(requests)) as pool:
@@ -181,24 +163,7 @@ def check_largest_orders():
     assert call(customer.token, "GET", f"/orders?after={page['next']}") == {"items": expected[100:]}
 
 
-def wait_until_ready(port):
-    for _ in range(300):
-        try:
-            return send(port, ADMIN, "GET", "/rates")
-        except ConnectionError:
-            time.sleep(0.1)
-    raise SystemExit("A server didn't start.")
-
-
-with open("servers.log", "a") as log:
-    servers = [
-        subprocess.Popen([os.environ["PROGRAM"]], stderr=log,
-                         env={**os.environ, "ADMIN_TOKEN": ADMIN, "PORT": str(port)})
-        for port in PORTS
-    ]
-try:
-    for port in PORTS:
-        wait_until_ready(port)
+with servers_on(*PORTS):
     for _ in range(ROUNDS):
         check_one_sail_for_ten_customers()
         check_ten_sails_for_one_customer()
@@ -209,7 +174,3 @@ try:
         check_reopening_several_for_one_sail()
         check_reopening_against_others()
     check_largest_orders()
-finally:
-    for server in servers:
-        server.terminate()
-        server.wait()
