@@ -35,9 +35,9 @@
 // 10. Anything but the current ADMIN_TOKEN signs in as account 1, or a token works after it's been
 //    ended or replaced. `access.sign_in` has a claim against the first, and reads an account's one
 //    hash afresh. Each change of a token calls `access.refuse_if_locked_out`, so staff whose own
-//    has ended can't get another by a request that was on its way. main.tests races the two.
+//    has ended can't get another by a request that was on its way. accounts.tests races the two.
 // 11. An account can sign in without the list showing it. The list reads the same hash as sign-in
-//    does, and main.tests compares both with a model.
+//    does, and accounts.tests compares both with a model.
 //
 // Nor may sails with many uncuttable areas make every customer's matches time out.
 // test/large_loft.py checks that the search's time grows only in step with them.

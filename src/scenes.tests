@@ -1,4 +1,5 @@
-// The server, clients and request bodies that the tests of routes share.
+// The server, clients and request bodies that the tests of routes share. Those tests run the real
+// server beside an empty database, on a simulated network and clock.
 import json { Json }
 import keys { FakeKeys }
 import sql
