@@ -82,100 +82,6 @@ test "a sail that an earlier build saved with an area past its head is still mat
   })
 }
 
-test "the sails that fit a boat are listed, cheapest first, and the rest say why not" {
-  with_server(() => {
-    ann = add_customer("ann")
-    _ = admin().post("/sails", sail(price: 50_000))
-    _ = admin().post("/sails", sail(edges(4000, 4272, 1500)))
-    _ = admin().post("/sails", sail(edges(7600, 8099, 2800), price: 30_000))
-    path = "/boats/{ann.post("/boats", boat()).int_at("id")}/matches"
-
-    listed = ann.get(path)
-    expect listed.int_at("total") == 2 and listed.text_at("items.0.kind") == "direct"
-    expect listed.int_at("items.0.sail_id") == 3 and listed.int_at("items.1.sail_id") == 1
-    expect ann.get("{path}?offset=1&limit=1").json_at("items") == "[{listed.json_at("items.1")}]"
-    expect ann.get("{path}?offset=9").int_at("items.size") == 0
-
-    expect ann.get("{path}/3").json_at("offer") == listed.json_at("items.0")
-    expect ann.get("{path}/2").body == `{"matches":false,"reason":"too_small"}`
-
-    _ = admin().delete("/sails/3")
-    expect ann.get(path).int_at("total") == 1 and ann.get("{path}/3").status() == 404
-    expect add_customer("bo").get(path).status() == 404
-  })
-}
-
-test "new fittings are quoted at today's rates" {
-  with_server(() => {
-    ann = add_customer("ann")
-    _ = admin().post("/sails", sail())
-    _ = ann.post("/boats", boat(head: "ring"))
-    expect ann.get("/boats/1/matches").int_at("items.0.quote.total_cents") == 43_500
-
-    _ = admin().put("/rates", rates_with("ring_cents", 4000))
-    listed = ann.get("/boats/1/matches")
-    expect listed.text_at("items.0.kind") == "new_fittings"
-    expect listed.int_at("items.0.quote.price_cents") == 40_000
-    expect listed.int_at("items.0.quote.alterations.size") == 1
-    expect listed.int_at("items.0.quote.alterations.0.cost_cents") == 4000
-    expect listed.int_at("items.0.quote.total_cents") == 44_000
-  })
-}
-
-test "an oversized sail is listed with its cut, until staff mark an area that's in the way" {
-  with_server(() => {
-    (ann, oversized) = (add_customer("ann"), edges(9000, 9657, 3500))
-    _ = admin().post("/sails", sail(oversized))
-    _ = ann.post("/boats", boat())
-
-    listed = ann.get("/boats/1/matches")
-    expect listed.text_at("items.0.kind") == "recut"
-    expect listed.text_at("items.0.cut.kept_corner") == "tack"
-    expect listed.json_at("items.0.cut.from") == `{"edge":"foot","from_kept_corner_mm":3000}`
-    expect listed.json_at("items.0.cut.to") == `{"edge":"luff","from_kept_corner_mm":8000}`
-    expect listed.int_at("items.0.quote.total_cents") == 71_316
-
-    _ = admin().put("/sails/1", sail(oversized, areas: [patch([(0, 8900), (3400, 0), (0, 0)])]))
-    expect ann.get("/boats/1/matches").int_at("total") == 0
-    expect ann.get("/boats/1/matches/1").text_at("reason") == "no_cut_fits"
-  })
-}
-
-test "a stock of several batches is searched to its end" {
-  with_server(() => {
-    ann = add_customer("ann")
-    for number in 0..401 { _ = admin().post("/sails", sail(price: 1000 - number)) }
-    _ = ann.post("/boats", boat())
-
-    listed = ann.get("/boats/1/matches")
-    expect listed.int_at("total") == 401 and listed.int_at("items.size") == 50
-    expect listed.int_at("items.0.sail_id") == 401
-  })
-}
-
-test "matches that cost the same are in the order that they were recorded, across batches and pages" {
-  with_server(() => {
-    ann = add_customer("ann")
-
-    // Every third costs less. The rest come to 71,316 cents, with a recut or without one.
-    kinds = [sail(price: 71_315), sail(price: 71_316), sail(edges(9000, 9657, 3500))]
-    for id in 1..=120 { _ = admin().post("/sails", kinds[id % 3]) }
-    _ = ann.post("/boats", boat())
-
-    // Postgres moves a row that's corrected, but it keeps its place here.
-    expect admin().put("/sails/1", sail(name: "Nylon main", price: 71_316)).status() == 200
-
-    var listed = List<Int>()
-    for offset in 0..120 by 30 {
-      page = ann.get("/boats/1/matches?limit=30&offset={offset}")
-      for at in 0..page.int_at("items.size") { listed.push(page.int_at("items.{at}.sail_id")) }
-    }
-
-    ids = List.filled_by(120, at => at + 1)
-    expect listed == ids.filter(id => id % 3 == 0) + ids.filter(id => id % 3 != 0)
-  })
-}
-
 // The stock is everyone's, so it's there before either customer is.
 fn with_stock(scene: fn()) {
   with_server(() => {

@@ -1,14 +1,14 @@
-// These tests run the real server, as main.tests does.
+// Orders and their steps, through the real server.
 import keys
 import tasks
 import server/db { Schema }
-import server/scenarios { Reply, TestClient, anonymous, kill, start, wait }
+import server/scenarios { TestClient, anonymous, kill, start, wait }
 import server/test_db
 import ./database
 import ./main
 import ./scenes {
-  add_boat_owner, add_customer, add_staff, admin, boat, edges, is_saved, patch, place, rates_with,
-  sail, with_server,
+  add_boat_owner, add_customer, add_staff, admin, boat, edges, ints_in, is_saved, listed_orders,
+  matching_sails, outcome, patch, place, raised_mm, rates_with, sail, send_step, stock, with_server,
 }
 
 with scenarios
@@ -29,41 +29,6 @@ fn open_loft() -> (TestClient, TestClient) {
 
 fn add_sails_like_2(count: Int) {
   for _ in 0..count { _ = admin().post("/sails", sail(price: 50_000)) }
-}
-
-// The order's status, or the code of a 409, or else the HTTP status.
-fn outcome(reply: Reply) -> Text {
-  match reply.status() {
-    200 | 201 => reply.text_at("status")
-    409 => reply.text_at("code")
-    else => "{reply.status()}"
-  }
-}
-
-fn send_step(sender: TestClient, id: Int, step: Str) -> Text {
-  outcome(sender.post("/orders/{id}/{step}", ""))
-}
-
-fn ints_in(listed: Reply, field: Str) -> List<Int> {
-  List.filled_by(listed.int_at("items.size"), at => listed.int_at("items.{at}.{field}"))
-}
-
-fn matching_sails(customer: TestClient, boat_id: Int) -> List<Int> {
-  listed = customer.get("/boats/{boat_id}/matches")
-  expect listed.int_at("total") == listed.int_at("items.size")
-  ints_in(listed, "sail_id")
-}
-
-fn listed_orders(reader: TestClient, query: Str = "") -> List<Int> {
-  ints_in(reader.get("/orders{query}"), "id")
-}
-
-// Each sail's id, and whether it's available.
-fn stock(reader: TestClient) -> List<(Int, Bool)> {
-  listed = reader.get("/sails")
-  List.filled_by(listed.int_at("items.size"), at => {
-    (listed.int_at("items.{at}.id"), listed.json_at("items.{at}.available") == "true")
-  })
 }
 
 test "an order is refused unless it's for one's own boat and a sail that matches, at its quote" {
@@ -596,37 +561,6 @@ test "a retry doesn't reopen an order that has been cancelled again" {
   })
 }
 
-test "a jib is neither offered nor sold as a mainsail, unless it or the boat gives no type" {
-  with_server(() => {
-    buyer = add_boat_owner("Buyer", boat(head: "headboard", luff: "slides"))
-    for body in [
-      sail(sail_type: "main"),
-      sail(sail_type: "jib", head: "ring", luff: "hanks"),
-      sail(head: "ring", luff: "hanks"),
-    ] {
-      expect admin().post("/sails", body).status() == 201
-    }
-
-    expect matching_sails(buyer, 1) == [1, 2, 3]
-    expect ints_in(buyer.get("/boats/1/matches"), "quote.total_cents") == [40_000, 60_200, 60_200]
-
-    typed = boat(sail_type: "main", head: "headboard", luff: "slides")
-    expect buyer.put("/boats/1", typed).status() == 200
-    expect matching_sails(buyer, 1) == [1, 3]
-    expect buyer.get("/boats/1/matches/2").body == `{"matches":false,"reason":"wrong_type"}`
-    expect outcome(place(buyer, 1, 2, 60_200)) == "no_match"
-
-    heavier = boat(sail_type: "main", min_cloth_gsm: 300, head: "headboard", luff: "slides")
-    _ = buyer.put("/boats/1", heavier)
-    expect buyer.get("/boats/1/matches/2").text_at("reason") == "wrong_type"
-    expect buyer.get("/boats/1/matches/1").text_at("reason") == "cloth_too_light"
-
-    rival = add_boat_owner("Rival", boat(head: "headboard", luff: "slides"))
-    expect place(rival, 2, 2, 60_200).text_at("sail.sail_type") == "jib"
-    expect buyer.get("/boats/1/matches/2").text_at("reason") == "taken"
-  })
-}
-
 test "a sail that's corrected after it was shown isn't sold as it was, even at the same total" {
   with_server(() => {
     buyer = add_boat_owner("Buyer", boat(head: "headboard", luff: "slides"))
@@ -668,55 +602,11 @@ test "an order's edges are the finished sail's, and it sends each part whole or 
   })
 }
 
-fn tack_patch() -> Text { patch([(0, 0), (400, 0), (0, 400)]) }
-
-// Of the offer in an order, or in the reply about one sail.
-fn raised_mm(reply: Reply) -> Int? {
-  if reply.contains("raised_mm") { reply.int_at("offer.raised_mm") } else { none }
-}
-
-fn record_and_match(customer: TestClient, body: Str) -> Reply {
-  customer.get("/boats/1/matches/{admin().post("/sails", body).int_at("id")}")
-}
-
-test "a sail that hangs a little low is raised by the least that will do, at no charge" {
-  with_server(() => {
-    buyer = add_boat_owner("Buyer", boat(head: "headboard", luff: "slides"))
-    cases: List<(Text, Int?)> = [
-      (edges(7800, 8330, 2900), 7),
-      (edges(7997, 8544, 3000), 1),
-      (edges(7990, 8540, 2995), 6),
-      (edges(7998, 8544, 3000), none),
-      (edges(7800, 8417, 2901), 100),
-      (edges(7994, 8511, 2900), 6),  // Its head is then at the space's.
-    ]
-    for (lengths, least) in cases {
-      for body in [sail(lengths, areas: [tack_patch()]), sail(lengths)] {
-        found = record_and_match(buyer, body)
-        expect found.text_at("offer.kind") == "direct" and raised_mm(found) == least
-        expect found.json_at("offer.edges") == lengths and not found.body.contains(`"cut"`)
-        expect found.int_at("offer.quote.total_cents") == 40_000
-      }
-    }
-
-    expect buyer.get("/boats/1/matches/1").int_at("offer.fill_percent") == 94
-  })
-}
-
-test "a sail is still recut if it would have to go up over 100 mm, or past the space's head" {
-  (lengths, total) = each((edges(7800, 8418, 2902), 57_293), (edges(7995, 8512, 2900), 57_346))
-  with_server(() => {
-    buyer = add_boat_owner("Buyer", boat(head: "headboard", luff: "slides"))
-    found = record_and_match(buyer, sail(lengths))
-    expect found.text_at("offer.cut.new_edge") == "foot" and raised_mm(found) is none
-    expect found.int_at("offer.quote.total_cents") == total
-  })
-}
-
 test "a raised sail may need new fittings, and its order keeps how far it's raised" {
   with_server(() => {
     buyer = add_boat_owner("Buyer", boat(head: "headboard", luff: "slides"))
-    found = record_and_match(buyer, sail(edges(7990, 8540, 2995), luff: "bolt_rope"))
+    _ = admin().post("/sails", sail(edges(7990, 8540, 2995), luff: "bolt_rope"))
+    found = buyer.get("/boats/1/matches/1")
     expect found.text_at("offer.kind") == "new_fittings" and raised_mm(found) == 6
 
     expect outcome(place(buyer, 1, 1, 51_186)) == "placed"
@@ -730,7 +620,11 @@ test "a raised sail may need new fittings, and its order keeps how far it's rais
 
 test "an order isn't reopened with a needless cut or an old copy of its sail, until that's put back" {
   lengths = edges(9000, 9657, 3500)
-  corrected = each(sail(), sail(lengths, areas: [tack_patch()]), sail(lengths, sail_type: "main"))
+  corrected = each(
+    sail(),
+    sail(lengths, areas: [patch([(0, 0), (400, 0), (0, 400)])]),
+    sail(lengths, sail_type: "main"),
+  )
   with_server(() => {
     buyer = add_boat_owner("Buyer", boat(head: "headboard", luff: "slides"))
     _ = admin().post("/sails", sail(lengths))

@@ -1,5 +1,5 @@
-// The server, clients and request bodies that the tests of routes share. Those tests run the real
-// server beside an empty database, on a simulated network and clock.
+// The helpers that the tests of routes share. Those tests run the real server beside an empty
+// database, on a simulated network and clock.
 import json { Json }
 import keys { FakeKeys }
 import sql
@@ -8,6 +8,8 @@ import server/scenarios { Reply, TestClient, as_user }
 import server/test_db
 import ./database
 import ./main
+
+// ## The server and its clients
 
 const admin_token: Str = "the admin's token for tests"
 
@@ -43,6 +45,8 @@ pub fn add_boat_owner(name: Str, owned_boat: Str = boat()) -> TestClient {
   expect customer.post("/boats", owned_boat).status() == 201
   customer
 }
+
+// ## Requests
 
 pub fn edges(luff: Int, leech: Int, foot: Int) -> Text {
   json.object().int("luff_mm", luff).int("leech_mm", leech).int("foot_mm", foot).finish()
@@ -147,6 +151,48 @@ pub fn place(
     ("fittings", fittings),
   ])
   customer.post("/orders", body)
+}
+
+pub fn send_step(sender: TestClient, id: Int, step: Str) -> Text {
+  outcome(sender.post("/orders/{id}/{step}", ""))
+}
+
+// ## Reading replies
+
+// The order's status, or the code of a 409, or else the HTTP status.
+pub fn outcome(reply: Reply) -> Text {
+  match reply.status() {
+    200 | 201 => reply.text_at("status")
+    409 => reply.text_at("code")
+    else => "{reply.status()}"
+  }
+}
+
+pub fn ints_in(listed: Reply, field: Str) -> List<Int> {
+  List.filled_by(listed.int_at("items.size"), at => listed.int_at("items.{at}.{field}"))
+}
+
+pub fn matching_sails(customer: TestClient, boat_id: Int) -> List<Int> {
+  listed = customer.get("/boats/{boat_id}/matches")
+  expect listed.int_at("total") == listed.int_at("items.size")
+  ints_in(listed, "sail_id")
+}
+
+pub fn listed_orders(reader: TestClient, query: Str = "") -> List<Int> {
+  ints_in(reader.get("/orders{query}"), "id")
+}
+
+// Each sail's id, and whether it's available.
+pub fn stock(reader: TestClient) -> List<(Int, Bool)> {
+  listed = reader.get("/sails")
+  List.filled_by(listed.int_at("items.size"), at => {
+    (listed.int_at("items.{at}.id"), listed.json_at("items.{at}.available") == "true")
+  })
+}
+
+// Of the offer in an order, or in the reply about one sail.
+pub fn raised_mm(reply: Reply) -> Int? {
+  if reply.contains("raised_mm") { reply.int_at("offer.raised_mm") } else { none }
 }
 
 pub fn is_saved(update: Sql) -> Bool {
