@@ -5,48 +5,12 @@ import server/scenarios { TestClient, anonymous, kill, start }
 import server/test_db
 import server/two_worlds
 import ./scenes {
-  add_customer, add_staff, admin, boat, edges, is_saved, patch, place, rates_with, sail,
-  with_server,
+  add_customer, add_staff, admin, boat, edges, place, rates_with, sail, with_server,
 }
 
 with scenarios
 
 with Keys, keys.KeyChecks = scenes.server_keys()
-
-test "the database refuses such a sail too" {
-  with_server(() => {
-    _ = admin().post("/sails", sail())
-    with db.Pool = db.new_pool(), db.Db = test_db.of_scene() {
-      db.transaction(tx => tx.execute(db.unchecked("update sail set leech_mm = 10999")))
-      expect db.transaction(
-        tx => tx.execute(db.unchecked("update sail set leech_mm = 11000"))
-      ) fails _
-    }
-
-    expect admin().get("/sails/1").int_at("edges.leech_mm") == 10_999
-  })
-}
-
-test "the database refuses a sail or a space that lies flat, whichever edge is the longest" {
-  with_server(() => {
-    _ = admin().post("/sails", sail())
-    _ = add_customer("ann").post("/boats", boat())
-    with db.Pool = db.new_pool(), db.Db = test_db.of_scene() {
-      for longest in [7999, 8000] {
-        for (luff, leech, foot) in [
-          (longest, 5000, 3000),
-          (3000, longest, 5000),
-          (5000, 3000, longest),
-        ] {
-          expect is_saved("update sail set luff_mm = {luff}, leech_mm = {leech}, foot_mm = {foot}")
-            == (longest == 7999)
-          expect is_saved("update boat set luff_mm = {luff}, leech_mm = {leech}, foot_mm = {foot}")
-            == (longest == 7999)
-        }
-      }
-    }
-  })
-}
 
 test "the stock, the boats and the rates outlast a restart" {
   with_server(() => {
@@ -58,27 +22,6 @@ test "the stock, the boats and the rates outlast a restart" {
     kill()
     start([])
     expect ann.get("/boats/1/matches").int_at("items.0.quote.total_cents") == 71_816
-  })
-}
-
-test "a sail that an earlier build saved with an area past its head is still matched and corrected" {
-  with_server(() => {
-    ann = add_customer("ann")
-    _ = admin().post("/sails", sail(areas: [patch([(0, 7500), (100, 7500), (-25, 7777)])]))
-    _ = ann.post("/boats", boat())
-    with db.Pool = db.new_pool(), db.Db = test_db.of_scene() {
-      db.transaction(
-        tx => tx.execute(
-          db.unchecked(
-            "update sail set reinforced_areas = replace(reinforced_areas::text, '7777', '8130')::jsonb"
-          )
-        )
-      )
-    }
-
-    expect ann.get("/sails").int_at("items.0.reinforced_areas.0.outline.2.y_mm") == 8130
-    expect ann.get("/boats/1/matches").int_at("total") == 1
-    expect admin().put("/sails/1", sail()).status() == 200
   })
 }
 

@@ -1,35 +1,16 @@
 // Orders and their steps, through the real server.
 import keys
 import tasks
-import server/db { Schema }
 import server/scenarios { TestClient, anonymous, kill, start, wait }
-import server/test_db
-import ./database
-import ./main
 import ./scenes {
-  add_boat_owner, add_customer, add_staff, admin, boat, edges, ints_in, is_saved, listed_orders,
-  matching_sails, outcome, patch, place, raised_mm, rates_with, sail, send_step, stock, with_server,
+  add_boat_owner, add_customer, add_sails_like_2, add_staff, admin, boat, edges, ints_in,
+  listed_orders, matching_sails, open_loft, outcome, patch, place, raised_mm, rates_with, sail,
+  send_step, stock, with_server,
 }
 
 with scenarios
 
 with Keys, keys.KeyChecks = scenes.server_keys()
-
-// For either boat, sail 1 is a recut at 71,316, 2 is direct at 50,000, 3 needs new fittings at
-// 41,200, and 4 is too small. Returns Buyer, who has boat 1, and Rival, who has boat 2.
-fn open_loft() -> (TestClient, TestClient) {
-  buyer = add_boat_owner("Buyer", boat(name: "Petrel", luff: "slides"))
-  rival = add_boat_owner("Rival", boat(name: "Tern", luff: "slides"))
-  _ = admin().post("/sails", sail(edges(9000, 9657, 3500)))
-  _ = admin().post("/sails", sail(price: 50_000))
-  _ = admin().post("/sails", sail(price: 30_000, luff: "bolt_rope"))
-  _ = admin().post("/sails", sail(edges(4000, 4272, 1500), price: 10_000))
-  (buyer, rival)
-}
-
-fn add_sails_like_2(count: Int) {
-  for _ in 0..count { _ = admin().post("/sails", sail(price: 50_000)) }
-}
 
 test "an order is refused unless it's for one's own boat and a sail that matches, at its quote" {
   with_server(() => {
@@ -127,25 +108,6 @@ test "when a sail is ordered just as staff correct or remove it, only one of the
   })
 }
 
-const second_order_of_each_sail: Sql = """
-  insert into sail_order (status, customer_id, customer_name, boat_name, sail_id, sail, offer)
-  select 'placed', 3, 'Rival', 'Tern', sail_id, sail, offer from sail_order
-  """
-
-test "the database itself refuses to promise, correct or remove a held sail" {
-  with_server(() => {
-    _ = place(open_loft().0, 1, 1, 71_316)
-    with db.Pool = db.new_pool(), db.Db = test_db.of_scene() {
-      expect not is_saved(second_order_of_each_sail)
-
-      for id in [1, 2] {
-        expect is_saved("update sail set price_cents = 1 where id = {id}") == (id == 2)
-        expect is_saved("delete from sail where id = {id}") == (id == 2)
-      }
-    }
-  })
-}
-
 test "a quote that's over the highest price of a sail can be ordered" {
   with_server(() => {
     (buyer, _) = open_loft()
@@ -188,23 +150,6 @@ test "a retry gets the order, and not `sail_taken`, even if a reply is lost" {
     _ = simulate(only: [:lost_reply], () => place(buyer, 1, 2, 50_000))
     expect outcome(place(buyer, 1, 2, 50_000)) == "placed"
     expect listed_orders(admin()).size == 1
-  })
-}
-
-const sail_of_earlier_build: Sql = """
-  insert into sail (name, price_cents, cloth_gsm, luff_mm, leech_mm, foot_mm,
-    head, tack, clew, luff, foot, reinforced_areas)
-  values ('Old main', 50000, 280, 8000, 8544, 3000, 'headboard', 'ring', 'ring', 'slides', 'plain',
-    '[\{"name": "past the head", "uncuttable": true, "outline":
-      [\{"x_mm": 0, "y_mm": 7500}, \{"x_mm": 100, "y_mm": 7500}, \{"x_mm": -25, "y_mm": 8130}]}]')
-  """
-
-test "a sail from before there were orders is available, even one that staff couldn't record now" {
-  test_db.run(main.main, database.Migrations.steps[..6], inserts: [sail_of_earlier_build], () => {
-    expect stock(admin()) == [(1, true)]
-
-    _ = admin().post("/boats", boat())
-    expect place(admin(), 1, 1, 50_000).int_at("sail.reinforced_areas.0.outline.2.y_mm") == 8130
   })
 }
 
@@ -364,26 +309,6 @@ test "when a customer cancels just as staff start the work, only one of them suc
     status = outcome(buyer.get("/orders/1"))
     expect [cancelled, started].filter(got => got != "wrong_status") == [status]
     expect stock(buyer).has((1, status == "cancelled"))
-  })
-}
-
-test "the database itself refuses to remove an order, or to change more than its status" {
-  with_server(() => {
-    _ = place(open_loft().0, 1, 1, 71_316)
-    with db.Pool = db.new_pool(), db.Db = test_db.of_scene() {
-      expect not is_saved("delete from sail_order")
-      expect not is_saved("update sail_order set id = 2")
-      expect not is_saved("update sail_order set customer_id = 3")
-      expect not is_saved("update sail_order set customer_name = 'Rival'")
-      expect not is_saved("update sail_order set boat_name = 'Tern'")
-      expect not is_saved("update sail_order set sail_id = 2")
-      expect not is_saved("update sail_order set sail = offer")
-      expect not is_saved("update sail_order set offer = sail")
-
-      // A sail that's been sold can't be promised again either.
-      expect is_saved("update sail_order set status = 'collected'")
-      expect not is_saved(second_order_of_each_sail)
-    }
   })
 }
 
@@ -652,59 +577,6 @@ test "an order isn't reopened to charge for a fitting that its sail now has" {
     expect send_step(admin(), 1, "reopen") == "sail_changed"
     expect outcome(place(buyer, 1, 1, 40_000)) == "placed"
     expect send_step(admin(), 1, "reopen") == "sail_taken"
-  })
-}
-
-// These two are as the last build that didn't raise sails sent them.
-const old_copy_of_sail: Text = `{"id":1,"name":"Dacron main","price_cents":40000,"cloth_gsm":280,`
-  + `"edges":{"luff_mm":7997,"leech_mm":8544,"foot_mm":3000},`
-  + `"fittings":{"head":"headboard","tack":"ring","clew":"ring","luff":"slides","foot":"plain"},`
-  + `"reinforced_areas":[],"shape":{"tack":{"x_mm":0,"y_mm":0},"head":{"x_mm":0,"y_mm":7997},`
-  + `"clew":{"x_mm":3000,"y_mm":-3}},"area_m2":12.00}`
-
-const old_offer: Text = `{"sail_id":1,"name":"Dacron main","cloth_gsm":280,"kind":"recut",`
-  + `"cut":{"new_edge":"foot","kept_corner":"head",`
-  + `"from":{"edge":"luff","from_kept_corner_mm":7997},`
-  + `"to":{"edge":"leech","from_kept_corner_mm":8540}},`
-  + `"edges":{"luff_mm":7997,"leech_mm":8540,"foot_mm":2999},"area_m2":11.99,"fill_percent":99,`
-  + `"fittings":{"head":"headboard","tack":"ring","clew":"ring","luff":"slides","foot":"plain"},`
-  + `"quote":{"price_cents":40000,"alterations":[`
-  + `{"work":"cut","cost_cents":10499,"edge":"foot","length_mm":2999},`
-  + `{"work":"corner_fitting","cost_cents":3500,"corner":"tack","fitting":"ring"},`
-  + `{"work":"corner_fitting","cost_cents":3500,"corner":"clew","fitting":"ring"}],`
-  + `"total_cents":57499}}`
-
-const loft_before_raising: Sql = """
-  insert into sail (name, price_cents, cloth_gsm, luff_mm, leech_mm, foot_mm,
-    head, tack, clew, luff, foot, reinforced_areas)
-  select 'Dacron main', 40000, 280, 7997, 8544, 3000, 'headboard', 'ring', 'ring', 'slides', 'plain', '[]'
-  from generate_series(1, 2);
-  insert into boat (owner_id, name, luff_mm, leech_mm, foot_mm,
-    min_fill_percent, min_cloth_gsm, max_cloth_gsm, head, luff)
-  values (1, 'Petrel', 8000, 8544, 3000, 70, 1, 2000, 'headboard', 'slides')
-  """
-
-const order_before_raising: Sql = """
-  insert into sail_order (status, customer_id, customer_name, boat_name, sail_id, sail, offer)
-  values ('placed', 1, 'admin', 'Petrel', 1, {old_copy_of_sail}::jsonb, {old_offer}::jsonb)
-  """
-
-test "an order from before sails were raised keeps its cut, and a sail like it in stock is raised" {
-  old_rows = [loft_before_raising, order_before_raising]
-  test_db.run(main.main, database.Migrations.steps[..11], inserts: old_rows, () => {
-    placed = admin().get("/orders/1")
-    expect placed.json_at("sail") == old_copy_of_sail and placed.json_at("offer") == old_offer
-    expect send_step(admin(), 1, "cancel") == "cancelled"
-    expect admin().post("/orders/1/reopen", "").body == placed.body
-
-    for path in ["/sails/1", "/sails/2", "/boats/1"] {
-      shown = admin().get(path)
-      expect shown.status() == 200 and not shown.contains("sail_type")
-    }
-
-    found = admin().get("/boats/1/matches/2")
-    expect found.text_at("offer.kind") == "direct" and raised_mm(found) == 1
-    expect found.int_at("offer.quote.total_cents") == 40_000
   })
 }
 

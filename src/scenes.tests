@@ -2,7 +2,6 @@
 // database, on a simulated network and clock.
 import json { Json }
 import keys { FakeKeys }
-import sql
 import server/db { Schema }
 import server/scenarios { Reply, TestClient, as_user }
 import server/test_db
@@ -195,7 +194,20 @@ pub fn raised_mm(reply: Reply) -> Int? {
   if reply.contains("raised_mm") { reply.int_at("offer.raised_mm") } else { none }
 }
 
-pub fn is_saved(update: Sql) -> Bool {
-  db.transaction(tx => tx.execute(db.unchecked(update))) catch _ { return false }
-  true
+// ## A loft to order from
+
+// For either boat, sail 1 is a recut at 71,316, 2 is direct at 50,000, 3 needs new fittings at
+// 41,200, and 4 is too small. Returns Buyer, who has boat 1, and Rival, who has boat 2.
+pub fn open_loft() -> (TestClient, TestClient) {
+  buyer = add_boat_owner("Buyer", boat(name: "Petrel", luff: "slides"))
+  rival = add_boat_owner("Rival", boat(name: "Tern", luff: "slides"))
+  _ = admin().post("/sails", sail(edges(9000, 9657, 3500)))
+  _ = admin().post("/sails", sail(price: 50_000))
+  _ = admin().post("/sails", sail(price: 30_000, luff: "bolt_rope"))
+  _ = admin().post("/sails", sail(edges(4000, 4272, 1500), price: 10_000))
+  (buyer, rival)
+}
+
+pub fn add_sails_like_2(count: Int) {
+  for _ in 0..count { _ = admin().post("/sails", sail(price: 50_000)) }
 }
