@@ -27,10 +27,10 @@
 //
 // Access
 // 8. A customer changes the stock or the rates, or reaches another's boat. A statement can only
-//    name a table through access.stet, the claims below cover every route, and main.tests tries
+//    name a table through access.stet, the claims below cover every route, and access.tests tries
 //    each.
 // 9. A customer reopens an order, or sees or changes another's. The claims below keep reopening to
-//    staff, a customer only reaches orders by `access.own_orders`, and main.tests tries each
+//    staff, a customer only reaches orders by `access.own_orders`, and access.tests tries each
 //    route.
 // 10. Anything but the current ADMIN_TOKEN signs in as account 1, or a token works after it's been
 //    ended or replaced. `access.sign_in` has a claim against the first, and reads an account's one
