@@ -1,16 +1,18 @@
-// Orders and their steps, through the real server.
+// Orders and their steps, through the real server. Reopening has its own tests, in reopening.tests.
 import keys
 import tasks
 import server/scenarios { TestClient, anonymous, kill, start, wait }
 import ./scenes {
   add_boat_owner, add_customer, add_sails_like_2, add_staff, admin, boat, edges, ints_in,
-  listed_orders, matching_sails, open_loft, outcome, patch, place, raised_mm, rates_with, sail,
-  send_step, stock, with_server,
+  listed_orders, matching_sails, open_loft, outcome, place, raised_mm, rates_with, sail, send_step,
+  stock, with_server,
 }
 
 with scenarios
 
 with Keys, keys.KeyChecks = scenes.server_keys()
+
+// ## Placing an order
 
 test "an order is refused unless it's for one's own boat and a sail that matches, at its quote" {
   with_server(() => {
@@ -59,6 +61,71 @@ test "an order has the sail and the offer that its customer was shown, and holds
   })
 }
 
+test "a raised sail may need new fittings, and its order keeps how far it's raised" {
+  with_server(() => {
+    buyer = add_boat_owner("Buyer", boat(head: "headboard", luff: "slides"))
+    _ = admin().post("/sails", sail(edges(7990, 8540, 2995), luff: "bolt_rope"))
+    found = buyer.get("/boats/1/matches/1")
+    expect found.text_at("offer.kind") == "new_fittings" and raised_mm(found) == 6
+
+    expect outcome(place(buyer, 1, 1, 51_186)) == "placed"
+    expect send_step(buyer, 1, "cancel") == "cancelled"
+    expect send_step(admin(), 1, "reopen") == "placed"
+    kill()
+    start([])
+    expect buyer.get("/orders/1").json_at("offer") == found.json_at("offer")
+  })
+}
+
+test "a quote that's over the highest price of a sail can be ordered" {
+  with_server(() => {
+    (buyer, _) = open_loft()
+    _ = admin().put("/sails/1", sail(edges(9000, 9657, 3500), price: 100_000_000))
+    expect outcome(place(buyer, 1, 1, 100_031_316)) == "placed"
+  })
+}
+
+test "a sail that's corrected after it was shown isn't sold as it was, even at the same total" {
+  with_server(() => {
+    buyer = add_boat_owner("Buyer", boat(head: "headboard", luff: "slides"))
+    _ = admin().post("/sails", sail())
+    shown = buyer.get("/boats/1/matches/1")
+    (lengths, fittings) = (shown.json_at("offer.edges"), shown.json_at("offer.fittings"))
+    cloth_gsm = 280
+
+    for corrected in [
+      sail(edges(6800, 7262, 2550)),
+      sail(cloth_gsm: 150),
+      sail(tack: "webbing_loop"),
+    ] {
+      expect admin().put("/sails/1", corrected).status() == 200
+      expect buyer.get("/boats/1/matches/1").int_at("offer.quote.total_cents") == 40_000
+      expect outcome(place(buyer, 1, 1, 40_000, lengths, cloth_gsm, fittings)) == "quote_changed"
+      expect listed_orders(admin()).is_empty() and stock(buyer) == [(1, true)]
+    }
+
+    _ = admin().put("/sails/1", sail(name: "Old main"))
+    expect outcome(place(buyer, 1, 1, 40_000, lengths, cloth_gsm, fittings)) == "placed"
+  })
+}
+
+test "an order's edges are the finished sail's, and it sends each part whole or not at all" {
+  with_server(() => {
+    buyer = add_boat_owner("Buyer", boat(head: "headboard", luff: "slides"))
+    _ = admin().post("/sails", sail(edges(9000, 9657, 3500)))
+    expect outcome(place(buyer, 1, 1, 71_316, lengths: edges(9000, 9657, 3500))) == "quote_changed"
+    expect outcome(place(buyer, 1, 1, 71_316, cloth_gsm: 0)) == "quote_changed"
+
+    expect outcome(place(buyer, 1, 1, 71_316, lengths: `{"luff_mm": 8000}`)) == "400"
+    expect outcome(place(buyer, 1, 1, 71_316, lengths: edges(8000, 5000, 3000))) == "400"
+    expect outcome(place(buyer, 1, 1, 71_316, fittings: `{"luff": "slides"}`)) == "400"
+
+    expect outcome(place(buyer, 1, 1, 71_316, lengths: edges(8000, 8544, 3000))) == "placed"
+    expect send_step(buyer, 1, "cancel") == "cancelled"
+    expect outcome(place(buyer, 1, 1, 71_316)) == "placed"
+  })
+}
+
 test "a held sail is in nobody's matches, and can't be corrected or removed" {
   with_server(() => {
     (buyer, rival) = open_loft()
@@ -80,78 +147,31 @@ test "a held sail is in nobody's matches, and can't be corrected or removed" {
   })
 }
 
-test "when a sail is ordered just as staff correct or remove it, only one of them succeeds" {
-  set_time_limit(5m)
-
-  // An order sends more statements, so it only wins with a head start.
-  (method, head_start) = (each("PUT", "DELETE"), each(0s, 1ms, 5ms, 1s))
+test "only orders that are still placed count toward the five, and a filtered list is paged" {
   with_server(() => {
     (buyer, _) = open_loft()
-    (placed, changed) = simulate(
-      only: [],
-      () => tasks.all(
-        () => place(buyer, 1, 2, 50_000),
-        () => {
-          wait(head_start)
-          admin().call(method, "/sails/2", sail(price: 60_000))
-        },
-      ),
-    )
-    if placed.status() == 201 {
-      expect outcome(changed) == "sail_taken"
-      expect buyer.get("/sails/2").int_at("price_cents") == 50_000
-    } else if method == "PUT" {
-      expect outcome(placed) == "quote_changed" and changed.status() == 200
-    } else {
-      expect placed.status() == 404 and changed.status() == 204
+    add_sails_like_2(5)
+    for sail_id in 5..=9 { expect outcome(place(buyer, 1, sail_id, 50_000)) == "placed" }
+
+    expect outcome(place(buyer, 1, 5, 50_000)) == "sail_taken"
+    expect outcome(place(buyer, 1, 4, 10_000)) == "no_match"
+    expect outcome(place(buyer, 1, 2, 49_999)) == "quote_changed"
+    expect outcome(place(buyer, 1, 2, 50_000)) == "too_many_orders"
+    expect send_step(admin(), 1, "start") == "in_work"
+    expect outcome(place(buyer, 1, 2, 50_000)) == "placed"
+
+    path = "/orders?status=placed&limit=2"
+    for reader in [buyer, admin()] {
+      first = reader.get(path)
+      second = reader.get("{path}&after={first.text_at("next")}")
+      third = reader.get("{path}&after={second.text_at("next")}")
+      expect ints_in(first, "sail.id") == [6, 7] and ints_in(second, "sail.id") == [8, 9]
+      expect ints_in(third, "sail.id") == [2] and not third.body.contains(`"next"`)
     }
   })
 }
 
-test "a quote that's over the highest price of a sail can be ordered" {
-  with_server(() => {
-    (buyer, _) = open_loft()
-    _ = admin().put("/sails/1", sail(edges(9000, 9657, 3500), price: 100_000_000))
-    expect outcome(place(buyer, 1, 1, 100_031_316)) == "placed"
-  })
-}
-
-test "when ten customers order one sail at once, one of them gets it" {
-  with_server(() => {
-    add_sails_like_2(1)
-    customers = List.filled_by(10, at => add_customer("customer {at}"))
-    for customer in customers { _ = customer.post("/boats", boat(luff: "slides")) }
-
-    outcomes = tasks.map_index(10, at => outcome(place(customers[at], at + 1, 1, 50_000)))
-    expect outcomes.filter(got => got != "sail_taken") == ["placed"]
-    expect listed_orders(admin()).size == 1
-  })
-}
-
-test "when a customer orders two sails at once, only one gets the last of their five places" {
-  with_server(() => {
-    (buyer, rival) = open_loft()
-    add_sails_like_2(6)
-    for sail_id in 5..=8 { expect outcome(place(buyer, 1, sail_id, 50_000)) == "placed" }
-
-    outcomes = tasks.map_index(2, at => outcome(place(buyer, 1, 9 + at, 50_000)))
-    expect outcomes.sorted() == ["placed", "too_many_orders"]
-
-    // Staff see those five, but they don't count against them.
-    _ = admin().post("/boats", boat())
-    expect outcome(place(admin(), 3, 2, 50_000)) == "placed"
-    expect outcome(place(rival, 2, 3, 41_200)) == "placed"
-  })
-}
-
-test "a retry gets the order, and not `sail_taken`, even if a reply is lost" {
-  with_server(() => {
-    buyer = open_loft().0.with_header("idempotency-key", "k")
-    _ = simulate(only: [:lost_reply], () => place(buyer, 1, 2, 50_000))
-    expect outcome(place(buyer, 1, 2, 50_000)) == "placed"
-    expect listed_orders(admin()).size == 1
-  })
-}
+// ## Who may see and change one
 
 test "staff see every order, and to a customer another's is just like one that doesn't exist" {
   with_server(() => {
@@ -201,6 +221,8 @@ test "a customer can't cancel another's order, or take any other step whatever t
     expect send_step(admin(), 1, "start") == "in_work" and send_step(rival, 1, "cancel") == "404"
   })
 }
+
+// ## Its steps
 
 test "a sail is ordered, cancelled, ordered at a new price and collected, and both orders stay as they were" {
   with_server(() => {
@@ -257,27 +279,85 @@ test "once work has started, cancelling puts a sail back on offer only if it nee
   })
 }
 
-test "only orders that are still placed count toward the five, and a filtered list is paged" {
+// ## Races and retries
+
+test "when a sail is ordered just as staff correct or remove it, only one of them succeeds" {
+  set_time_limit(5m)
+
+  // An order sends more statements, so it only wins with a head start.
+  (method, head_start) = (each("PUT", "DELETE"), each(0s, 1ms, 5ms, 1s))
   with_server(() => {
     (buyer, _) = open_loft()
-    add_sails_like_2(5)
-    for sail_id in 5..=9 { expect outcome(place(buyer, 1, sail_id, 50_000)) == "placed" }
-
-    expect outcome(place(buyer, 1, 5, 50_000)) == "sail_taken"
-    expect outcome(place(buyer, 1, 4, 10_000)) == "no_match"
-    expect outcome(place(buyer, 1, 2, 49_999)) == "quote_changed"
-    expect outcome(place(buyer, 1, 2, 50_000)) == "too_many_orders"
-    expect send_step(admin(), 1, "start") == "in_work"
-    expect outcome(place(buyer, 1, 2, 50_000)) == "placed"
-
-    path = "/orders?status=placed&limit=2"
-    for reader in [buyer, admin()] {
-      first = reader.get(path)
-      second = reader.get("{path}&after={first.text_at("next")}")
-      third = reader.get("{path}&after={second.text_at("next")}")
-      expect ints_in(first, "sail.id") == [6, 7] and ints_in(second, "sail.id") == [8, 9]
-      expect ints_in(third, "sail.id") == [2] and not third.body.contains(`"next"`)
+    (placed, changed) = simulate(
+      only: [],
+      () => tasks.all(
+        () => place(buyer, 1, 2, 50_000),
+        () => {
+          wait(head_start)
+          admin().call(method, "/sails/2", sail(price: 60_000))
+        },
+      ),
+    )
+    if placed.status() == 201 {
+      expect outcome(changed) == "sail_taken"
+      expect buyer.get("/sails/2").int_at("price_cents") == 50_000
+    } else if method == "PUT" {
+      expect outcome(placed) == "quote_changed" and changed.status() == 200
+    } else {
+      expect placed.status() == 404 and changed.status() == 204
     }
+  })
+}
+
+test "when ten customers order one sail at once, one of them gets it" {
+  with_server(() => {
+    add_sails_like_2(1)
+    customers = List.filled_by(10, at => add_customer("customer {at}"))
+    for customer in customers { _ = customer.post("/boats", boat(luff: "slides")) }
+
+    outcomes = tasks.map_index(10, at => outcome(place(customers[at], at + 1, 1, 50_000)))
+    expect outcomes.filter(got => got != "sail_taken") == ["placed"]
+    expect listed_orders(admin()).size == 1
+  })
+}
+
+test "when a customer orders two sails at once, only one gets the last of their five places" {
+  with_server(() => {
+    (buyer, rival) = open_loft()
+    add_sails_like_2(6)
+    for sail_id in 5..=8 { expect outcome(place(buyer, 1, sail_id, 50_000)) == "placed" }
+
+    outcomes = tasks.map_index(2, at => outcome(place(buyer, 1, 9 + at, 50_000)))
+    expect outcomes.sorted() == ["placed", "too_many_orders"]
+
+    // Staff see those five, but they don't count against them.
+    _ = admin().post("/boats", boat())
+    expect outcome(place(admin(), 3, 2, 50_000)) == "placed"
+    expect outcome(place(rival, 2, 3, 41_200)) == "placed"
+  })
+}
+
+test "when a customer cancels just as staff start the work, only one of them succeeds" {
+  set_time_limit(5m)
+  with_server(() => {
+    (buyer, _) = open_loft()
+    _ = place(buyer, 1, 1, 71_316)
+    (cancelled, started) = simulate(
+      only: [],
+      () => tasks.all(() => send_step(buyer, 1, "cancel"), () => send_step(admin(), 1, "start")),
+    )
+    status = outcome(buyer.get("/orders/1"))
+    expect [cancelled, started].filter(got => got != "wrong_status") == [status]
+    expect stock(buyer).has((1, status == "cancelled"))
+  })
+}
+
+test "a retry gets the order, and not `sail_taken`, even if a reply is lost" {
+  with_server(() => {
+    buyer = open_loft().0.with_header("idempotency-key", "k")
+    _ = simulate(only: [:lost_reply], () => place(buyer, 1, 2, 50_000))
+    expect outcome(place(buyer, 1, 2, 50_000)) == "placed"
+    expect listed_orders(admin()).size == 1
   })
 }
 
@@ -297,288 +377,7 @@ test "a retry gets its first reply even after the boat and the sail have gone" {
   })
 }
 
-test "when a customer cancels just as staff start the work, only one of them succeeds" {
-  set_time_limit(5m)
-  with_server(() => {
-    (buyer, _) = open_loft()
-    _ = place(buyer, 1, 1, 71_316)
-    (cancelled, started) = simulate(
-      only: [],
-      () => tasks.all(() => send_step(buyer, 1, "cancel"), () => send_step(admin(), 1, "start")),
-    )
-    status = outcome(buyer.get("/orders/1"))
-    expect [cancelled, started].filter(got => got != "wrong_status") == [status]
-    expect stock(buyer).has((1, status == "cancelled"))
-  })
-}
-
-test "staff reopen an order just as it was placed, whatever has become of the rates and the boat" {
-  with_server(() => {
-    (buyer, rival) = open_loft()
-    placed = place(buyer, 1, 1, 71_316).body
-    expect send_step(admin(), 1, "reopen") == "wrong_status"
-    expect send_step(buyer, 1, "cancel") == "cancelled"
-    for customer in [buyer, rival] { expect send_step(customer, 1, "reopen") == "403" }
-    expect outcome(buyer.get("/orders/1")) == "cancelled" and stock(buyer).has((1, true))
-
-    expect admin().put("/rates", rates_with("cut_cents", 7000)).int_at("cut_cents") == 7000
-    expect buyer.get("/boats/1/matches/1").int_at("offer.quote.total_cents") == 72_316
-    expect buyer.put("/boats/1", boat(name: "Fulmar", luff: "slides")).status() == 200
-    reopened = admin().post("/orders/1/reopen", "")
-    expect reopened.status() == 200 and reopened.body == placed
-    expect send_step(admin(), 1, "reopen") == "wrong_status"
-
-    expect buyer.get("/orders").body == "\{\"items\":[{placed}]}"
-    expect listed_orders(buyer, "?status=placed") == [1]
-    expect listed_orders(buyer, "?status=cancelled").is_empty()
-    expect stock(buyer).has((1, false))
-    expect matching_sails(buyer, 1) == [3, 2] and matching_sails(rival, 2) == [3, 2]
-
-    expect send_step(buyer, 1, "cancel") == "cancelled" and buyer.delete("/boats/1").status() == 204
-    keyed = admin().with_header("idempotency-key", "k")
-    for _ in 0..2 { expect send_step(keyed, 1, "reopen") == "placed" }
-    for step in ["start", "finish", "collect"] {
-      expect admin().post("/orders/1/{step}", "").status() == 200
-      expect send_step(admin(), 1, "reopen") == "wrong_status"
-    }
-
-    expect buyer.get("/sails/1").status() == 404
-    kill()
-    start([])
-    expect buyer.get("/orders/1").body == placed.replace("placed", "collected")
-  })
-}
-
-test "an order that was cancelled in work is reopened as `placed`, unless its sail left the stock" {
-  with_server(() => {
-    (_, rival) = open_loft()
-    for (sail_id, total) in [(2, 50_000), (3, 41_200)] {
-      id = place(rival, 2, sail_id, total).int_at("id")
-      for step in ["start", "cancel"] { _ = send_step(admin(), id, step) }
-    }
-
-    expect send_step(admin(), 1, "reopen") == "placed"
-    expect send_step(admin(), 2, "reopen") == "sail_gone"
-    expect outcome(rival.get("/orders/2")) == "cancelled" and rival.get("/sails/3").status() == 404
-  })
-}
-
-test "a reopened order counts toward its customer's five, but isn't stopped by them" {
-  with_server(() => {
-    (_, rival) = open_loft()
-    _ = place(rival, 2, 2, 50_000)
-    expect send_step(rival, 1, "cancel") == "cancelled"
-    add_sails_like_2(6)
-    for sail_id in 5..=9 { expect outcome(place(rival, 2, sail_id, 50_000)) == "placed" }
-
-    expect send_step(admin(), 1, "reopen") == "placed"
-    expect listed_orders(rival, "?status=placed").size == 6
-    for (id, then) in [(2, "too_many_orders"), (3, "placed")] {
-      expect send_step(rival, id, "cancel") == "cancelled"
-      expect outcome(place(rival, 2, 10, 50_000)) == then
-    }
-  })
-}
-
-test "an order isn't reopened while another holds its sail, or once that's sold or removed" {
-  with_server(() => {
-    (buyer, rival) = open_loft()
-    for (id, total) in [(1, 71_316), (2, 50_000)] {
-      _ = place(buyer, 1, id, total)
-      expect send_step(buyer, id, "cancel") == "cancelled"
-    }
-
-    _ = place(rival, 2, 1, 71_316)
-    for step in ["start", "finish", "collect"] {
-      expect send_step(admin(), 1, "reopen") == "sail_taken"
-      expect admin().post("/orders/3/{step}", "").status() == 200
-    }
-
-    expect send_step(admin(), 1, "reopen") == "sail_gone"
-
-    expect admin().delete("/sails/2").status() == 204
-    add_sails_like_2(1)
-    expect send_step(admin(), 2, "reopen") == "sail_gone"
-    expect listed_orders(buyer, "?status=cancelled") == [1, 2]
-  })
-}
-
-test "any correction to its sail but a new name or price stops an order from being reopened" {
-  with_server(() => {
-    (buyer, rival) = open_loft()
-    placed = place(buyer, 1, 1, 71_316).body
-    expect send_step(buyer, 1, "cancel") == "cancelled"
-
-    lengths = edges(9000, 9657, 3500)
-    across_cut = patch([(1400, 3900), (1600, 3900), (1500, 4200)])
-    at_tack = [(0, 0), (400, 0), (0, 600)]
-    for changed in [
-      sail(lengths, areas: [across_cut]),
-      sail(lengths, areas: [patch(at_tack)]),
-      sail(lengths, areas: [patch(at_tack, uncuttable: false)]),
-      sail(edges(9600, 10_400, 4000)),
-      sail(lengths, head: "ring"),
-      sail(edges(7000, 7826, 3500)),
-      sail(lengths, luff: "hanks"),
-      sail(lengths, cloth_gsm: 281),
-    ] {
-      expect admin().put("/sails/1", changed).status() == 200
-      expect send_step(admin(), 1, "reopen") == "sail_changed"
-      expect outcome(buyer.get("/orders/1")) == "cancelled" and stock(buyer).has((1, true))
-    }
-
-    _ = place(rival, 2, 1, 71_316)
-    expect send_step(admin(), 1, "reopen") == "sail_taken"
-    expect send_step(rival, 2, "cancel") == "cancelled"
-
-    harmless = sail(lengths, name: "Old main", price: 90_000)
-    expect admin().put("/sails/1", harmless).status() == 200
-    expect admin().post("/orders/1/reopen", "").body == placed
-  })
-}
-
-test "when an order is reopened just as its sail is ordered, corrected or removed, only one succeeds" {
-  set_time_limit(5m)
-  (method, head_start) = (each("POST", "PUT", "DELETE"), each(0s, 1ms, 1s))
-  with_server(() => {
-    (buyer, rival) = open_loft()
-    _ = place(buyer, 1, 2, 50_000)
-    _ = send_step(buyer, 1, "cancel")
-    (reopened, other) = simulate(
-      only: [],
-      () => tasks.all(
-        () => send_step(admin(), 1, "reopen"),
-        () => {
-          wait(head_start)
-          if method == "POST" { return place(rival, 2, 2, 50_000) }
-          admin().call(method, "/sails/2", sail(edges(9000, 9657, 3500)))
-        },
-      ),
-    )
-    if reopened == "placed" {
-      expect outcome(other) == "sail_taken"
-    } else {
-      expect (reopened, other.status()) == match method {
-        "POST" => ("sail_taken", 201)
-        "PUT" => ("sail_changed", 200)
-        else => ("sail_gone", 204)
-      }
-    }
-
-    expect outcome(buyer.get("/orders/1"))
-      == if reopened == "placed" { "placed" } else { "cancelled" }
-  })
-}
-
-test "a retry doesn't reopen an order that has been cancelled again" {
-  with_server(() => {
-    (buyer, _) = open_loft()
-    _ = place(buyer, 1, 2, 50_000)
-    _ = send_step(buyer, 1, "cancel")
-
-    keyed = admin().with_header("idempotency-key", "k")
-    _ = simulate(only: [:lost_reply], () => keyed.post("/orders/1/reopen", ""))
-    expect send_step(keyed, 1, "reopen") == "placed"
-
-    expect send_step(buyer, 1, "cancel") == "cancelled"
-    expect send_step(keyed, 1, "reopen") == "placed"
-    expect outcome(buyer.get("/orders/1")) == "cancelled"
-  })
-}
-
-test "a sail that's corrected after it was shown isn't sold as it was, even at the same total" {
-  with_server(() => {
-    buyer = add_boat_owner("Buyer", boat(head: "headboard", luff: "slides"))
-    _ = admin().post("/sails", sail())
-    shown = buyer.get("/boats/1/matches/1")
-    (lengths, fittings) = (shown.json_at("offer.edges"), shown.json_at("offer.fittings"))
-    cloth_gsm = 280
-
-    for corrected in [
-      sail(edges(6800, 7262, 2550)),
-      sail(cloth_gsm: 150),
-      sail(tack: "webbing_loop"),
-    ] {
-      expect admin().put("/sails/1", corrected).status() == 200
-      expect buyer.get("/boats/1/matches/1").int_at("offer.quote.total_cents") == 40_000
-      expect outcome(place(buyer, 1, 1, 40_000, lengths, cloth_gsm, fittings)) == "quote_changed"
-      expect listed_orders(admin()).is_empty() and stock(buyer) == [(1, true)]
-    }
-
-    _ = admin().put("/sails/1", sail(name: "Old main"))
-    expect outcome(place(buyer, 1, 1, 40_000, lengths, cloth_gsm, fittings)) == "placed"
-  })
-}
-
-test "an order's edges are the finished sail's, and it sends each part whole or not at all" {
-  with_server(() => {
-    buyer = add_boat_owner("Buyer", boat(head: "headboard", luff: "slides"))
-    _ = admin().post("/sails", sail(edges(9000, 9657, 3500)))
-    expect outcome(place(buyer, 1, 1, 71_316, lengths: edges(9000, 9657, 3500))) == "quote_changed"
-    expect outcome(place(buyer, 1, 1, 71_316, cloth_gsm: 0)) == "quote_changed"
-
-    expect outcome(place(buyer, 1, 1, 71_316, lengths: `{"luff_mm": 8000}`)) == "400"
-    expect outcome(place(buyer, 1, 1, 71_316, lengths: edges(8000, 5000, 3000))) == "400"
-    expect outcome(place(buyer, 1, 1, 71_316, fittings: `{"luff": "slides"}`)) == "400"
-
-    expect outcome(place(buyer, 1, 1, 71_316, lengths: edges(8000, 8544, 3000))) == "placed"
-    expect send_step(buyer, 1, "cancel") == "cancelled"
-    expect outcome(place(buyer, 1, 1, 71_316)) == "placed"
-  })
-}
-
-test "a raised sail may need new fittings, and its order keeps how far it's raised" {
-  with_server(() => {
-    buyer = add_boat_owner("Buyer", boat(head: "headboard", luff: "slides"))
-    _ = admin().post("/sails", sail(edges(7990, 8540, 2995), luff: "bolt_rope"))
-    found = buyer.get("/boats/1/matches/1")
-    expect found.text_at("offer.kind") == "new_fittings" and raised_mm(found) == 6
-
-    expect outcome(place(buyer, 1, 1, 51_186)) == "placed"
-    expect send_step(buyer, 1, "cancel") == "cancelled"
-    expect send_step(admin(), 1, "reopen") == "placed"
-    kill()
-    start([])
-    expect buyer.get("/orders/1").json_at("offer") == found.json_at("offer")
-  })
-}
-
-test "an order isn't reopened with a needless cut or an old copy of its sail, until that's put back" {
-  lengths = edges(9000, 9657, 3500)
-  corrected = each(
-    sail(),
-    sail(lengths, areas: [patch([(0, 0), (400, 0), (0, 400)])]),
-    sail(lengths, sail_type: "main"),
-  )
-  with_server(() => {
-    buyer = add_boat_owner("Buyer", boat(head: "headboard", luff: "slides"))
-    _ = admin().post("/sails", sail(lengths))
-    placed = place(buyer, 1, 1, 71_316).body
-    expect send_step(buyer, 1, "cancel") == "cancelled"
-
-    expect admin().put("/sails/1", corrected).status() == 200
-    expect send_step(admin(), 1, "reopen") == "sail_changed"
-    expect outcome(buyer.get("/orders/1")) == "cancelled" and stock(buyer) == [(1, true)]
-
-    _ = admin().put("/sails/1", sail(lengths, name: "Old main", price: 45_000))
-    reopened = admin().post("/orders/1/reopen", "")
-    expect reopened.status() == 200 and reopened.body == placed
-  })
-}
-
-test "an order isn't reopened to charge for a fitting that its sail now has" {
-  with_server(() => {
-    buyer = add_boat_owner("Buyer", boat(head: "headboard", luff: "slides"))
-    _ = admin().post("/sails", sail(luff: "bolt_rope"))
-    _ = place(buyer, 1, 1, 51_200)
-    expect send_step(buyer, 1, "cancel") == "cancelled"
-
-    _ = admin().put("/sails/1", sail())
-    expect send_step(admin(), 1, "reopen") == "sail_changed"
-    expect outcome(place(buyer, 1, 1, 40_000)) == "placed"
-    expect send_step(admin(), 1, "reopen") == "sail_taken"
-  })
-}
+// ## A plain model
 
 // Buyer, Rival and the admin, who have boats 1, 2 and 3.
 type Person = Int where 0 <= it <= 2
@@ -588,7 +387,8 @@ type Actions = List<Action> where it.size <= 16
 
 const quoted_totals = [71_316, 50_000, 41_200, 10_000]
 
-// A plain model of the orders and the stock, from the ticket's words.
+// This follows README.md's rules for orders and the stock, and calls none of the code that it
+// checks.
 data ModelOrder { id: Int, customer: Person, sail_id: Int, status: Text }
 data ModelLoft { people: List<TestClient>, sail_ids: List<Int>, orders: List<ModelOrder> = [] }
 
