@@ -106,60 +106,48 @@ test "an order isn't reopened while another holds its sail, or once that's sold 
   })
 }
 
-test "any correction to its sail but a new name or price stops an order from being reopened" {
+test "any correction to its sail but a new name or price stops a reopening, until it's put back" {
   with_server(() => {
     (buyer, rival) = open_loft()
     placed = place(buyer, 1, 1, 71_316).body
     expect send_step(buyer, 1, "cancel") == "cancelled"
 
     lengths = edges(9000, 9657, 3500)
+    harmless = sail(lengths, name: "Old main", price: 90_000)
     across_cut = patch([(1400, 3900), (1600, 3900), (1500, 4200)])
     at_tack = [(0, 0), (400, 0), (0, 600)]
     for changed in [
       sail(lengths, areas: [across_cut]),
       sail(lengths, areas: [patch(at_tack)]),
       sail(lengths, areas: [patch(at_tack, uncuttable: false)]),
+      sail(lengths, areas: [patch([(0, 0), (400, 0), (0, 400)])]),
+      sail(),  // This one needs no cut.
       sail(edges(9600, 10_400, 4000)),
       sail(lengths, head: "ring"),
       sail(edges(7000, 7826, 3500)),
       sail(lengths, luff: "hanks"),
       sail(lengths, cloth_gsm: 281),
+      sail(lengths, sail_type: "main"),
     ] {
       expect admin().put("/sails/1", changed).status() == 200
       expect send_step(admin(), 1, "reopen") == "sail_changed"
-      expect outcome(buyer.get("/orders/1")) == "cancelled" and stock(buyer).has((1, true))
+      expect outcome(buyer.get("/orders/1")) == "cancelled"
+      expect stock(buyer) == [(1, true), (2, true), (3, true), (4, true)]
+
+      expect admin().put("/sails/1", harmless).status() == 200
+      reopened = admin().post("/orders/1/reopen", "")
+      expect reopened.status() == 200 and reopened.body == placed
+      expect send_step(buyer, 1, "cancel") == "cancelled"
     }
 
+    // A sail that's both corrected and held gets `sail_taken`.
+    expect admin().put("/sails/1", sail(lengths, cloth_gsm: 281)).status() == 200
     _ = place(rival, 2, 1, 71_316)
     expect send_step(admin(), 1, "reopen") == "sail_taken"
     expect send_step(rival, 2, "cancel") == "cancelled"
 
-    harmless = sail(lengths, name: "Old main", price: 90_000)
     expect admin().put("/sails/1", harmless).status() == 200
     expect admin().post("/orders/1/reopen", "").body == placed
-  })
-}
-
-test "an order isn't reopened with a needless cut or an old copy of its sail, until that's put back" {
-  lengths = edges(9000, 9657, 3500)
-  corrected = each(
-    sail(),
-    sail(lengths, areas: [patch([(0, 0), (400, 0), (0, 400)])]),
-    sail(lengths, sail_type: "main"),
-  )
-  with_server(() => {
-    buyer = add_boat_owner("Buyer", boat(head: "headboard", luff: "slides"))
-    _ = admin().post("/sails", sail(lengths))
-    placed = place(buyer, 1, 1, 71_316).body
-    expect send_step(buyer, 1, "cancel") == "cancelled"
-
-    expect admin().put("/sails/1", corrected).status() == 200
-    expect send_step(admin(), 1, "reopen") == "sail_changed"
-    expect outcome(buyer.get("/orders/1")) == "cancelled" and stock(buyer) == [(1, true)]
-
-    _ = admin().put("/sails/1", sail(lengths, name: "Old main", price: 45_000))
-    reopened = admin().post("/orders/1/reopen", "")
-    expect reopened.status() == 200 and reopened.body == placed
   })
 }
 
