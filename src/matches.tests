@@ -10,6 +10,10 @@ with scenarios
 
 with Keys, keys.KeyChecks = scenes.server_keys()
 
+fn record_and_match(customer: TestClient, body: Str) -> Reply {
+  customer.get("/boats/1/matches/{admin().post("/sails", body).int_at("id")}")
+}
+
 // ## The list
 
 test "the sails that fit a boat are listed, cheapest first, and the rest say why not" {
@@ -32,6 +36,16 @@ test "the sails that fit a boat are listed, cheapest first, and the rest say why
     _ = admin().delete("/sails/3")
     expect ann.get(path).int_at("total") == 1 and ann.get("{path}/3").status() == 404
     expect add_customer("bo").get(path).status() == 404
+  })
+}
+
+test "a page's limit is from 1 to 200, and its offset isn't negative" {
+  with_server(() => {
+    ann = add_boat_owner("ann")
+    expect ann.get("/boats/1/matches?limit=200").status() == 200
+    for bad in ["limit=201", "limit=0", "offset=-1"] {
+      expect ann.get("/boats/1/matches?{bad}").status() == 400
+    }
   })
 }
 
@@ -108,6 +122,41 @@ test "an oversized sail is listed with its cut, until staff mark an area that's 
   })
 }
 
+// The offer's kind, what each alteration costs, and its total.
+fn quoted(found: Reply) -> (Text, List<Int>, Int) {
+  costs = List.filled_by(found.int_at("offer.quote.alterations.size"), at => {
+    found.int_at("offer.quote.alterations.{at}.cost_cents")
+  })
+
+  (found.text_at("offer.kind"), costs, found.int_at("offer.quote.total_cents"))
+}
+
+test "a new foot gets its bolt rope again, unless the boat insists on a plain one" {
+  with_server(() => {
+    ann = add_boat_owner("ann")
+    too_long = record_and_match(ann, sail(edges(8001, 8545, 3000), foot: "bolt_rope"))
+    expect too_long.text_at("offer.cut.new_edge") == "foot"
+    expect too_long.json_at("offer.edges") == edges(8000, 8544, 3000)
+    expect quoted(too_long) == ("recut", [10_500, 3500, 3500, 5400], 62_900)
+    expect quoted(record_and_match(ann, sail(foot: "bolt_rope"))) == ("direct", [], 40_000)
+
+    // A cut leaves a plain edge, so only the uncut sail is charged for one.
+    expect ann.put("/boats/1", boat(foot: "plain")).status() == 200
+    expect quoted(ann.get("/boats/1/matches/1")) == ("recut", [10_500, 3500, 3500], 57_500)
+    expect quoted(ann.get("/boats/1/matches/2")) == ("new_fittings", [1800], 41_800)
+  })
+}
+
+test "of the reasons for no match, the type comes first, then the cloth and then the size" {
+  with_server(() => {
+    ann = add_boat_owner("ann", boat(sail_type: "main", max_cloth_gsm: 279))
+    small = edges(4000, 4272, 1500)
+    expect record_and_match(ann, sail(small, sail_type: "jib")).text_at("reason") == "wrong_type"
+    expect record_and_match(ann, sail(small)).text_at("reason") == "cloth_too_heavy"
+    expect record_and_match(ann, sail(small, cloth_gsm: 279)).text_at("reason") == "too_small"
+  })
+}
+
 test "a jib is neither offered nor sold as a mainsail, unless it or the boat gives no type" {
   with_server(() => {
     buyer = add_boat_owner("Buyer", boat(head: "headboard", luff: "slides"))
@@ -140,10 +189,6 @@ test "a jib is neither offered nor sold as a mainsail, unless it or the boat giv
 }
 
 // ## Raising
-
-fn record_and_match(customer: TestClient, body: Str) -> Reply {
-  customer.get("/boats/1/matches/{admin().post("/sails", body).int_at("id")}")
-}
 
 test "a sail that hangs a little low is raised by the least that will do, at no charge" {
   with_server(() => {

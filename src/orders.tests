@@ -126,6 +126,27 @@ test "an order's edges are the finished sail's, and it sends each part whole or 
   })
 }
 
+test "an order's fittings are the finished sail's, and a null counts as left out" {
+  with_server(() => {
+    buyer = add_boat_owner("Buyer", boat(luff: "hanks"))
+    for _ in 0..2 { _ = admin().post("/sails", sail()) }
+    shown = buyer.get("/boats/1/matches/1")
+    expect shown.int_at("offer.quote.total_cents") == 49_600
+    expect shown.text_at("offer.fittings.luff") == "hanks"
+
+    with_slides = buyer.get("/sails/1").json_at("fittings")
+    expect outcome(place(buyer, 1, 1, 49_600, fittings: with_slides)) == "quote_changed"
+    expect outcome(place(buyer, 1, 1, 49_600, cloth_gsm: -1)) == "quote_changed"
+    expect place(buyer, 1, 1, 49_600, fittings: shown.json_at("offer.fittings")).status() == 201
+
+    with_nulls = """
+      \{"boat_id": 1, "sail_id": 2, "total_cents": 49600,
+        "edges": null, "cloth_gsm": null, "fittings": null}
+      """
+    expect buyer.post("/orders", with_nulls).status() == 201
+  })
+}
+
 test "a held sail is in nobody's matches, and can't be corrected or removed" {
   with_server(() => {
     (buyer, rival) = open_loft()

@@ -4,7 +4,7 @@ import tasks
 import server/scenarios { kill, start, wait }
 import ./scenes {
   add_boat_owner, add_sails_like_2, admin, boat, edges, listed_orders, matching_sails, open_loft,
-  outcome, patch, place, rates_with, sail, send_step, stock, with_server,
+  outcome, patch, place, raised_mm, rates_with, sail, send_step, stock, with_server,
 }
 
 with scenarios
@@ -61,6 +61,24 @@ test "an order that was cancelled in work is reopened as `placed`, unless its sa
     expect send_step(admin(), 1, "reopen") == "placed"
     expect send_step(admin(), 2, "reopen") == "sail_gone"
     expect outcome(rival.get("/orders/2")) == "cancelled" and rival.get("/sails/3").status() == 404
+  })
+}
+
+test "raising isn't work, so only a raised sail with new fittings is lost by cancelling in work" {
+  with_server(() => {
+    (buyer, low) = (add_boat_owner("Buyer", boat(luff: "slides")), edges(7990, 8540, 2995))
+    for (id, luff, total) in [(1, "slides", 40_000), (2, "bolt_rope", 51_186)] {
+      _ = admin().post("/sails", sail(low, luff: luff))
+      expect outcome(place(buyer, 1, id, total)) == "placed"
+      expect send_step(admin(), id, "start") == "in_work"
+      expect send_step(admin(), id, "cancel") == "cancelled"
+    }
+
+    expect raised_mm(buyer.get("/boats/1/matches/1")) == 6
+    expect admin().post("/orders/1/reopen", "").status() == 200
+
+    for path in ["/sails/2", "/boats/1/matches/2"] { expect buyer.get(path).status() == 404 }
+    expect send_step(admin(), 2, "reopen") == "sail_gone"
   })
 }
 
@@ -162,6 +180,49 @@ test "an order isn't reopened to charge for a fitting that its sail now has" {
     expect send_step(admin(), 1, "reopen") == "sail_changed"
     expect outcome(place(buyer, 1, 1, 40_000)) == "placed"
     expect send_step(admin(), 1, "reopen") == "sail_taken"
+  })
+}
+
+test "renaming an area, or reordering the areas or their points, stops a reopening" {
+  with_server(() => {
+    buyer = add_boat_owner("Buyer")
+    at_tack = [(0, 0), (400, 0), (0, 400)]
+    a = patch(at_tack, name: "A")
+    b = patch([(1000, 1000), (1200, 1000), (1000, 1200)], name: "B", uncuttable: false)
+    _ = admin().post("/sails", sail(areas: [a, b]))
+    expect outcome(place(buyer, 1, 1, 40_000)) == "placed"
+    expect send_step(buyer, 1, "cancel") == "cancelled"
+
+    for changed in [
+      sail(areas: [b, a]),
+      sail(areas: [patch(at_tack, name: "tack patch"), b]),
+      sail(areas: [patch(at_tack.reversed(), name: "A"), b]),
+    ] {
+      expect admin().put("/sails/1", changed).status() == 200
+      expect send_step(admin(), 1, "reopen") == "sail_changed"
+    }
+
+    expect admin().put("/sails/1", sail(areas: [a, b])).status() == 200
+    expect admin().post("/orders/1/reopen", "").status() == 200
+  })
+}
+
+test "reopening compares the sail's type with the order's copy, and not with the boat's" {
+  with_server(() => {
+    buyer = add_boat_owner("Buyer", boat(sail_type: "jib"))
+    _ = admin().post("/sails", sail(sail_type: "jib"))
+    expect outcome(place(buyer, 1, 1, 40_000)) == "placed"
+    expect send_step(buyer, 1, "cancel") == "cancelled"
+
+    expect buyer.put("/boats/1", boat(sail_type: "main")).status() == 200
+    expect buyer.get("/boats/1/matches/1").text_at("reason") == "wrong_type"
+
+    expect admin().put("/sails/1", sail()).status() == 200
+    expect send_step(admin(), 1, "reopen") == "sail_changed"
+
+    expect admin().put("/sails/1", sail(sail_type: "jib")).status() == 200
+    expect admin().post("/orders/1/reopen", "").status() == 200
+    expect buyer.get("/boats/1").text_at("sail_type") == "main"
   })
 }
 
