@@ -49,10 +49,6 @@ pub fn account_id(caller_id: Str) -> Int {
   caller_id.to_int() else panic("sign_in only gives ids that are numbers")
 }
 
-pub fn role_of(staff: Staff<Text>?) -> Role {
-  if staff is none { :customer } else { :staff }
-}
-
 // A caller is signed in before their transaction begins, so their token may have been ended since.
 // If it hasn't, the lock makes anyone who ends it wait for this transaction.
 pub fn refuse_if_locked_out(staff: Staff<Text>, edit tx: Tx) {

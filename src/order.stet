@@ -198,6 +198,13 @@ claim every step: Step, status: Status {
     == if step == :cancel and status == :placed { some(Status.cancelled) } else { none }
 }
 
+// A customer never takes a sail out of the stock.
+claim every step: Step, before: Status, kind: Kind {
+  if status_after(step, :customer, before) is some(after) {
+    not sail_leaves_stock(before, after, kind)
+  }
+}
+
 // Staff can end any order that's open. One that has ended never changes, except that staff can
 // reopen one that was cancelled.
 claim every step: Step, role: Role, status: Status {

@@ -9,7 +9,7 @@ import server/owned
 import server/row
 import server/row_ids { Id }
 import server/verbs { Verbs }
-import ./access { Boats, Orders, Sails }
+import ./access { Boats, Orders, Role, Sails }
 import ./boats { SavedBoat }
 import ./order { Refusal, Seen, Status, Step, Terms }
 import ./quote { Rates }
@@ -84,54 +84,72 @@ fn place_order(user: SignedIn<Text>, edit tx: Tx, new: NewOrder) -> Created<Orde
 }
 
 fn start_order(staff: Staff<Text>, edit tx: Tx, id: Id<Orders>) -> Order {
-  take_step(staff, edit tx, access.orders_for_staff(staff), id, :start)
+  take_step(staff, edit tx, id, :start)
 }
 
 fn finish_order(staff: Staff<Text>, edit tx: Tx, id: Id<Orders>) -> Order {
-  take_step(staff, edit tx, access.orders_for_staff(staff), id, :finish)
+  take_step(staff, edit tx, id, :finish)
 }
 
 fn collect_order(staff: Staff<Text>, edit tx: Tx, id: Id<Orders>) -> Order {
-  take_step(staff, edit tx, access.orders_for_staff(staff), id, :collect)
+  take_step(staff, edit tx, id, :collect)
 }
 
 fn cancel_order(user: MaybeStaff<Text>, edit tx: Tx, id: Id<Orders>) -> Order {
-  take_step(user.staff, edit tx, access.orders(user), id, :cancel)
+  if user.staff is some(staff) { return take_step(staff, edit tx, id, :cancel) }
+
+  // A customer's step never takes the sail out of the stock, as order.stet proves.
+  orders = access.own_orders(user.caller)
+  before = error.found(tx.find<Order>(orders, id))
+  status = next_status(:cancel, :customer, before.status)
+  save_status(edit tx, orders, id, status)
+  Order { ..before, status }
 }
 
 fn reopen_order(staff: Staff<Text>, edit tx: Tx, id: Id<Orders>) -> Order {
-  take_step(staff, edit tx, access.orders_for_staff(staff), id, :reopen)
+  // No order is reopened unless its sail has passed the check.
+  claim if succeeds { Terms.refusal_to_reopen returned none }
+
+  orders = access.orders_for_staff(staff)
+  before = error.found(tx.find<Order>(orders, id))
+  status = next_status(:reopen, :staff, before.status)
+
+  terms = before.terms.value
+  stocked = sails.find_for_staff(staff, edit tx, terms.offer.value.sail_id)
+  if terms.refusal_to_reopen(stocked) is some(reason) { fail error.conflict(code: reason.code) }
+
+  save_status(edit tx, orders, id, status)
+  Order { ..before, status }
 }
 
-// `staff` is none if the caller is a customer.
-fn take_step(
-  staff: Staff<Text>?,
-  edit tx: Tx,
-  orders: sql.Writable<Orders, sql.Everyone>,
-  id: Id<Orders>,
-  step: Step,
-) -> Order {
-  // No order is reopened unless its sail has passed the check.
-  claim if succeeds and step == :reopen { Terms.refusal_to_reopen returned none }
+// Staff move an open order on, or cancel it. Either may take its sail out of the stock.
+fn take_step(staff: Staff<Text>, edit tx: Tx, id: Id<Orders>, step: Step) -> Order {
+  proved require step != :reopen  // That needs `reopen_order`'s check of the sail.
 
+  orders = access.orders_for_staff(staff)
   before = error.found(tx.find<Order>(orders, id))
-  status = order.status_after(step, access.role_of(staff), before.status)
-    else fail error.conflict(code: "wrong_status")
+  status = next_status(step, :staff, before.status)
+  save_status(edit tx, orders, id, status)
 
-  ordered = before.terms.value.offer.value
-  if step == :reopen {
-    reopener = staff else panic("only staff reopen an order")
-    stocked = sails.find_for_staff(reopener, edit tx, ordered.sail_id)
-    if before.terms.value.refusal_to_reopen(stocked) is some(reason) {
-      fail error.conflict(code: reason.code)
-    }
-  }
-
-  tx.must_change("update {orders} set status = {status} where id = {id}")
-  if order.sail_leaves_stock(before.status, status, ordered.offer.value.kind) {
-    remover = staff else panic("a customer only cancels before the work starts")
-    tx.must_change("delete from {access.sails_for_staff(remover)} where id = {ordered.sail_id}")
+  terms = before.terms.value
+  if order.sail_leaves_stock(before.status, status, terms.offer.value.offer.value.kind) {
+    tx.must_change(
+      "delete from {access.sails_for_staff(staff)} where id = {terms.offer.value.sail_id}"
+    )
   }
 
   Order { ..before, status }
+}
+
+fn next_status(step: Step, role: Role, status: Status) -> Status {
+  order.status_after(step, role, status) else fail error.conflict(code: "wrong_status")
+}
+
+fn save_status(
+  edit tx: Tx,
+  orders: sql.Writable<Orders, sql.Everyone>,
+  id: Id<Orders>,
+  status: Status,
+) {
+  tx.must_change("update {orders} set status = {status} where id = {id}")
 }
