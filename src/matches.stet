@@ -111,9 +111,9 @@ data Verdict is Json { matches: Bool, offer: Match? = none, reason: Mismatch? = 
 
 fn try_one_sail(user: SignedIn<Text>, id: Id<Boats>, sail_id: Id<Sails>) -> Verdict {
   (boat, stocked) = (boats.find(user, id).boat, sails.find(user, sail_id))
-  offer = Match(stocked, boat, rates.current_rates(user)) catch Mismatch(reason) {
+  found = Match(stocked, boat, rates.current_rates(user)) catch Mismatch(reason) {
     return Verdict { matches: false, reason }
   }
 
-  Verdict { matches: true, offer }
+  Verdict { matches: true, offer: found }
 }

@@ -2,7 +2,8 @@
 import error
 import json { Json }
 import sql { Row }
-import ./access { Role }
+import server/row_ids { Id }
+import ./access { Role, Sails }
 import ./boat { Boat }
 import ./matches { Match }
 import ./offer { Kind, Mismatch, Offer }
@@ -40,12 +41,26 @@ fn Seen.differs_from(self, today: Match) -> Bool {
 // What was agreed. These are copies, since the boat and the rates may change, and the sail may go.
 pub type Terms {
   pub readonly boat_name: Name,
-  pub readonly sail: json.AsText<SailView>,
-  pub readonly offer: json.AsText<Match>,
+  pub readonly sail_copy: json.AsText<SailView>,
+  pub readonly match_copy: json.AsText<Match>,
 }
 
-pub Terms is Json
-pub Terms is Row
+// These are the names that a reply and the table give them.
+pub Terms is Json {
+  sail_copy as "sail"
+  match_copy as "offer"
+}
+
+pub Terms is Row {
+  sail_copy as "sail"
+  match_copy as "offer"
+}
+
+pub fn Terms.sail_id(self) -> Id<Sails> { @match_copy.value.sail_id }
+
+fn Terms.ordered_sail(self) -> read Sail { @sail_copy.value.sail.value }
+
+pub fn Terms.agreed_offer(self) -> read Offer { @match_copy.value.offer.value }
 
 pub fn Terms.new(
   stocked: Stocked,
@@ -56,22 +71,20 @@ pub fn Terms.new(
 ) -> Terms {
   // It's the true offer for this boat and this sail, at the total that the customer sent.
   claim if succeeds {
-    matches.is_match_of(result.offer.value, stocked, boat, rates)
+    matches.is_match_of(result.match_copy.value, stocked, boat, rates)
   }
 
-  claim if succeeds {
-    result.offer.value.offer.value.quote.total_cents == seen.total_cents
-  }
-
+  claim if succeeds { result.agreed_offer().quote.total_cents == seen.total_cents }
   claim if succeeds {
     result.boat_name == boat.name
-      and result.sail.value.id == stocked.id
-      and result.sail.value.sail.value == stocked.sail
+      and result.sail_id() == stocked.id
+      and result.sail_copy.value.id == stocked.id
+      and result.ordered_sail() == stocked.sail
   }
 
   // Nobody is sold a sail that differs from what their order sent.
   claim if succeeds {
-    is_as_seen(result.offer.value.offer.value, stocked.sail.cloth_gsm, seen)
+    is_as_seen(result.agreed_offer(), stocked.sail.cloth_gsm, seen)
   }
 
   // Whatever total they send, nobody gets a sail for less than its owner asked.
@@ -100,7 +113,11 @@ pub fn Terms.new(
   prove every line in lines { line.cost_cents >= 0 }
   prove lines.sum(line => line.cost_cents) >= 0
 
-  Terms { boat_name: boat.name, sail: json.AsText(stocked.sail_view()), offer: json.AsText(found) }
+  Terms {
+    boat_name: boat.name,
+    sail_copy: json.AsText(stocked.sail_view()),
+    match_copy: json.AsText(found),
+  }
 }
 
 spec fn is_as_seen(sold: Offer, cloth_gsm: Int, seen: Seen) -> Bool {
@@ -113,7 +130,7 @@ spec fn is_as_seen(sold: Offer, cloth_gsm: Int, seen: Seen) -> Bool {
 // `stocked` is none if it has left the stock.
 pub fn Terms.refusal_to_reopen(self, stocked: Stocked?) -> Refusal? {
   // It's refused for the first reason that applies, and never without one.
-  spec copied = @sail.value.sail.value
+  spec copied = @ordered_sail()
   claim result == match stocked {
     none => some(Refusal.sail_gone)
     some(now) if not now.available => some(Refusal.sail_taken)
@@ -124,7 +141,7 @@ pub fn Terms.refusal_to_reopen(self, stocked: Stocked?) -> Refusal? {
   today = stocked else return :sail_gone
   if not today.available { return :sail_taken }
 
-  ordered = @sail.value.sail.value
+  ordered = @ordered_sail()
   relabelled = Sail { ..today.sail, name: ordered.name, price_cents: ordered.price_cents }
   if relabelled != ordered { return :sail_changed }
   none
@@ -147,7 +164,7 @@ pub proof fn reopened_work_is_right(
 ) {
   claim if Terms(then, boat, rates, seen, already_placed) returns terms
       and terms.refusal_to_reopen(now) is none {
-    agreed = terms.offer.value.offer.value
+    agreed = terms.agreed_offer()
     left = if agreed.cut is some(made) { made.applied_to(now.sail) } else { some(now.sail.edges) }
     left == agreed.edges and offer.lists_just_needed_work(agreed, now.sail)
   }

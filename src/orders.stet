@@ -52,6 +52,8 @@ fn show_order(user: MaybeStaff<Text>, id: Id<Orders>) -> Order {
   error.found(db.find<Order>(access.orders(user), id))
 }
 
+// This repeats `Seen`'s fields because a `format.Flat<Seen>` would be checked before the ids. The
+// 400 for an empty order would then name `total_cents`, where clients are told `boat_id`.
 data NewOrder is Json {
   boat_id: Id<Boats>,
   sail_id: Id<Sails>,
@@ -59,6 +61,10 @@ data NewOrder is Json {
   edges: Edges?,
   cloth_gsm: Int?,
   fittings: Fittings?,
+}
+
+fn NewOrder.seen(self) -> Seen {
+  Seen { total_cents: @total_cents, edges: @edges, cloth_gsm: @cloth_gsm, fittings: @fittings }
 }
 
 // Everything is read through `tx`, so that it's all still true when the order is saved.
@@ -69,16 +75,14 @@ fn place_order(user: SignedIn<Text>, edit tx: Tx, new: NewOrder) -> Created<Orde
   rates = row.required(tx.one<Rates>("select * from {access.price_list(user)}"))
   placed = row.required(tx.one<Int>("select count(*) from {orders} where status = 'placed'"))
 
-  NewOrder { total_cents, edges, cloth_gsm, fittings, .. } = new
-  seen = Seen { total_cents, edges, cloth_gsm, fittings }
-  terms = Terms(stocked, boat, rates, seen, already_placed: placed) catch Refusal(reason) {
+  terms = Terms(stocked, boat, rates, new.seen(), already_placed: placed) catch Refusal(reason) {
     fail error.conflict(code: reason.code)
   }
 
   Created(row.required(tx.execute_one<Order>("""
     insert into {orders} (status, customer_id, customer_name, boat_name, sail_id, sail, offer)
     values ('placed', {access.account_id(user.id)}, (select name from {access.own_account(user)}),
-      {terms.boat_name}, {stocked.id}, {terms.sail}, {terms.offer})
+      {terms.boat_name}, {stocked.id}, {terms.sail_copy}, {terms.match_copy})
     returning *
     """)))
 }
@@ -115,7 +119,7 @@ fn reopen_order(staff: Staff<Text>, edit tx: Tx, id: Id<Orders>) -> Order {
   status = next_status(:reopen, :staff, before.status)
 
   terms = before.terms.value
-  stocked = sails.find_for_staff(staff, edit tx, terms.offer.value.sail_id)
+  stocked = sails.find_for_staff(staff, edit tx, terms.sail_id())
   if terms.refusal_to_reopen(stocked) is some(reason) { fail error.conflict(code: reason.code) }
 
   save_status(edit tx, orders, id, status)
@@ -132,10 +136,8 @@ fn take_step(staff: Staff<Text>, edit tx: Tx, id: Id<Orders>, step: Step) -> Ord
   save_status(edit tx, orders, id, status)
 
   terms = before.terms.value
-  if order.sail_leaves_stock(before.status, status, terms.offer.value.offer.value.kind) {
-    tx.must_change(
-      "delete from {access.sails_for_staff(staff)} where id = {terms.offer.value.sail_id}"
-    )
+  if order.sail_leaves_stock(before.status, status, terms.agreed_offer().kind) {
+    tx.must_change("delete from {access.sails_for_staff(staff)} where id = {terms.sail_id()}")
   }
 
   Order { ..before, status }
