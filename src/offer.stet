@@ -13,13 +13,17 @@ pub type Kind = direct | new_fittings | recut
 pub data Offer is Json {
   kind: Kind,
   cut: Cut?,
-  raised_mm: Raise? = none,  // It's left out if the sail needs no raising.
+  raised_mm: Raise? = none,  // Read this through `raise`.
   edges: Edges,
   area_m2: SquareMetres,
   fill_percent: Int,
   fittings: Fittings,
   quote: Quote,
 }
+
+// How far the sail is raised, which is 0 if it isn't. The field is optional only because replies
+// and saved orders leave a 0 out.
+spec fn Offer.raise(self) -> Raise { @raised_mm else 0 }
 
 // `taken` is for a sail that an order holds, which `Offer.new` doesn't know about.
 pub type Mismatch = taken | wrong_type | cloth_too_light | cloth_too_heavy | too_small | no_cut_fits
@@ -28,7 +32,7 @@ pub Mismatch is Json
 pub fn Offer.new(sail: Sail, boat: Boat, rates: Rates) -> Offer {
   claim if succeeds { is_honest(result, sail, boat) }
   claim if succeeds { boat.min_cloth_gsm <= sail.cloth_gsm <= boat.max_cloth_gsm }
-  claim if succeeds { suits(result.edges, result.raised_mm else 0, boat) }
+  claim if succeeds { fits_and_fills(result.edges, boat, result.raise()) }
   claim if succeeds { is_measured(result, boat) }
   claim if succeeds { quote.is_at_rates(result.quote, rates) }
   claim if succeeds and result.cut is some(made) { made.applied_to(sail) == result.edges }
@@ -46,15 +50,20 @@ pub fn Offer.new(sail: Sail, boat: Boat, rates: Rates) -> Offer {
   // A sail that fits uncut, raised or not, always gets an offer. It's never cut, or raised further
   // than it has to be.
   claim every mm in 0..=100 {
-    if is_wanted and is_large_enough and fits(sail.edges, mm, boat) {
-      succeeds and result.cut is none and (result.raised_mm else 0) <= mm
+    if is_wanted and is_large_enough and fits_space(sail.edges, boat, mm) {
+      succeeds and result.cut is none and result.raise() <= mm
     }
   }
 
   // Only an uncut sail is raised, and never so far that its head is above the space's.
-  claim if succeeds and result.raised_mm is some(mm) {
-    result.cut is none and 1 <= mm <= 100 and sail.edges.luff_mm + mm <= boat.space.luff_mm
+  claim if succeeds and result.raise() > 0 {
+    result.cut is none
+      and result.raise() <= 100
+      and sail.edges.luff_mm + result.raise() <= boat.space.luff_mm
   }
+
+  // No reply says that a sail is raised by 0 mm.
+  claim if succeeds { result.raised_mm != 0 }
 
   // Of the cuts that the search finds, it's the cheapest that leaves nearly the most sail.
   claim if succeeds and result.cut is not none {
@@ -70,7 +79,7 @@ pub fn Offer.new(sail: Sail, boat: Boat, rates: Rates) -> Offer {
   claim (fails Mismatch.no_cut_fits)
     == (is_wanted
       and is_large_enough
-      and every mm in 0..=100 { not fits(sail.edges, mm, boat) }
+      and every mm in 0..=100 { not fits_space(sail.edges, boat, mm) }
       and every edge: Edge { not has_recut(edge, sail, boat) })
 
   // This doesn't take the search's word. A sail that can be cut to the very measurements that the
@@ -87,15 +96,68 @@ pub fn Offer.new(sail: Sail, boat: Boat, rates: Rates) -> Offer {
   if sail.cloth_gsm > boat.max_cloth_gsm { fail Mismatch.cloth_too_heavy }
 
   if not fills_enough(sail.edges, boat) { fail Mismatch.too_small }
-  if offer_with(none, sail, boat, rates) is some(uncut) { return uncut }
+  if uncut_offer(sail, boat, rates) is some(uncut) { return uncut }
 
-  prove suits(boat.space, 0, boat)  // So a cut that leaves exactly the space will do.
+  prove fits_and_fills(boat.space, boat)  // So a cut that leaves exactly the space will do.
   best_of(all_recuts(sail, boat, rates)) else fail Mismatch.no_cut_fits
+}
+
+// The sail is raised by the least that makes it fit, and it's none if no raising does.
+fn uncut_offer(sail: Sail, boat: Boat, rates: Rates) -> Offer? {
+  proved require fills_enough(sail.edges, boat)
+  claim if result is some(offer) { offer.cut is none and is_sound(offer, sail, boat, rates) }
+  claim every mm: Raise {
+    if fits_space(sail.edges, boat, mm) { result is some(offer) and offer.raise() <= mm }
+  }
+
+  (finished, space) = (sail.edges.shape(), boat.space.shape())
+  raise = try finished.least_raise_into(space)
+
+  fittings = boat.fittings.or_else(sail.fittings)
+  work = work_needed(sail.fittings, fittings, none, sail.edges)
+  Offer {
+    kind: if work.is_empty() { :direct } else { :new_fittings },
+    cut: none,
+    raised_mm: if raise > 0 { raise } else { none },
+    edges: sail.edges,
+    area_m2: finished.area_m2(),
+    fill_percent: finished.percent_of(space),
+    fittings,
+    quote: Quote(sail.price_cents, work, rates),
+  }
+}
+
+// Every recut is offered from here, and nothing that the search says about its cut is taken on
+// trust.
+fn recut_offer(cut: Cut, sail: Sail, boat: Boat, rates: Rates) -> Offer? {
+  claim if result is some(offer) {
+    offer.cut == cut
+      and cut.applied_to(sail) == offer.edges
+      and offer.raise() == 0
+      and is_sound(offer, sail, boat, rates)
+  }
+
+  claim if cut.applied_to(sail) is some(left) and fits_and_fills(left, boat) { result is not none }
+
+  edges = try cut.applied_to(sail)
+  if not fits_and_fills(edges, boat) { return none }
+
+  fittings = boat.fittings.or_else(sail.fittings)
+  work = work_needed(sail.fittings, fittings, cut.new_edge, edges)
+  Offer {
+    kind: :recut,
+    cut,
+    edges,
+    area_m2: edges.shape().area_m2(),
+    fill_percent: edges.shape().percent_of(boat.space.shape()),
+    fittings,
+    quote: Quote(sail.price_cents, work, rates),
+  }
 }
 
 fn all_recuts(sail: Sail, boat: Boat, rates: Rates) -> List<Offer> {
   claim every edge: Edge {
-    if recut(edge, sail, boat, rates) is some(offer) { result.has(offer) }
+    if largest_recut(edge, sail, boat, rates) is some(offer) { result.has(offer) }
   } by {
     cases edge
   }
@@ -104,32 +166,31 @@ fn all_recuts(sail: Sail, boat: Boat, rates: Rates) -> List<Offer> {
   claim every offer in result {
     offer.cut is some(made)
       and made.applied_to(sail) == offer.edges
-      and is_honest(offer, sail, boat)
-      and offer.raised_mm is none
-      and suits(offer.edges, 0, boat)
-      and is_measured(offer, boat)
-      and quote.is_at_rates(offer.quote, rates)
+      and offer.raise() == 0
+      and is_sound(offer, sail, boat, rates)
   }
 
-  Edge.all.filter_map(edge => recut(edge, sail, boat, rates))
+  Edge.all.filter_map(edge => largest_recut(edge, sail, boat, rates))
 }
 
-fn recut(new_edge: Edge, sail: Sail, boat: Boat, rates: Rates) -> Offer? {
+fn largest_recut(new_edge: Edge, sail: Sail, boat: Boat, rates: Rates) -> Offer? {
   claim (result is not none) == has_recut(new_edge, sail, boat)
 
-  offer_with(try search.largest_cut(sail, boat.space, new_edge), sail, boat, rates)
+  recut_offer(try search.largest_cut(sail, boat.space, new_edge), sail, boat, rates)
 }
 
-// The claims above call this too, so it has its own. `Shape.fits_in` says what a fit is.
-fn suits(edges: Edges, raised_mm: Raise, boat: Boat) -> Bool {
+// The sail stays inside the boat's space, and fills enough of it. The claims above call this too,
+// so it has its own.
+fn fits_and_fills(edges: Edges, boat: Boat, raise: Raise = 0) -> Bool {
   spec is_large_enough = shape.fills(edges.shape(), boat.space.shape(), boat.min_fill_percent)
-  claim result == (fits(edges, raised_mm, boat) and is_large_enough)
+  claim result == (fits_space(edges, boat, raise) and is_large_enough)
 
-  edges.shape().raised_by(raised_mm).fits_in(boat.space.shape()) and fills_enough(edges, boat)
+  edges.shape().raised_by(raise).fits_in(boat.space.shape()) and fills_enough(edges, boat)
 }
 
-spec fn fits(edges: Edges, raised_mm: Raise, boat: Boat) -> Bool {
-  edges.shape().raised_by(raised_mm).fits_in(boat.space.shape())
+// This is true however little of the space the sail fills. `Shape.fits_in` says what a fit is.
+spec fn fits_space(edges: Edges, boat: Boat, raise: Raise) -> Bool {
+  edges.shape().raised_by(raise).fits_in(boat.space.shape())
 }
 
 fn fills_enough(edges: Edges, boat: Boat) -> Bool {
@@ -142,7 +203,16 @@ fn fills_enough(edges: Edges, boat: Boat) -> Bool {
 spec fn has_recut(new_edge: Edge, sail: Sail, boat: Boat) -> Bool {
   search.largest_cut(sail, boat.space, new_edge) is some(found)
     and found.applied_to(sail) is some(left)
-    and suits(left, 0, boat)
+    and fits_and_fills(left, boat)
+}
+
+// What's true of every offer, with a cut or without one.
+spec fn is_sound(offer: Offer, sail: Sail, boat: Boat, rates: Rates) -> Bool {
+  is_honest(offer, sail, boat)
+    and fits_and_fills(offer.edges, boat, offer.raise())
+    and offer.raised_mm != 0
+    and is_measured(offer, boat)
+    and quote.is_at_rates(offer.quote, rates)
 }
 
 // The area and the share are the finished sail's, and it fills as much as the customer asked for.
@@ -227,48 +297,6 @@ spec fn is_best_among(best: Offer, recuts: [Offer]) -> Bool {
 spec fn is_near_largest(offer: Offer, recuts: [Offer]) -> Bool {
   every other in recuts {
     100 * (other.twice_area() - offer.twice_area()) <= other.twice_area()
-  }
-}
-
-// Every offer is made here, and nothing that the search says about its cut is taken on trust.
-fn offer_with(cut: Cut?, sail: Sail, boat: Boat, rates: Rates) -> Offer? {
-  claim if result is some(offer) {
-    offer.cut == cut
-      and is_honest(offer, sail, boat)
-      and suits(offer.edges, offer.raised_mm else 0, boat)
-  }
-
-  claim if result is some(offer) {
-    is_measured(offer, boat) and quote.is_at_rates(offer.quote, rates)
-  }
-
-  claim if result is some(offer) and cut is some(made) { made.applied_to(sail) == offer.edges }
-  claim if result is some(offer) and offer.raised_mm is some(mm) { cut is none and mm > 0 }
-  claim every mm: Raise {
-    if cut is none and suits(sail.edges, mm, boat) {
-      result is some(offer) and (offer.raised_mm else 0) <= mm
-    }
-  }
-
-  claim if cut is some(made) and made.applied_to(sail) is some(left) and suits(left, 0, boat) {
-    result is not none
-  }
-
-  edges = if cut is some(made) { try made.applied_to(sail) } else { sail.edges }
-  raised_mm = if cut is none { try edges.shape().least_raise_into(boat.space.shape()) } else { 0 }
-  if not suits(edges, raised_mm, boat) { return none }
-
-  fittings = boat.fittings.or_else(sail.fittings)
-  work = work_needed(sail.fittings, fittings, cut?.new_edge, edges)
-  Offer {
-    kind: if cut is not none { :recut } else if work.is_empty() { :direct } else { :new_fittings },
-    cut,
-    raised_mm: if raised_mm > 0 { raised_mm } else { none },
-    edges,
-    area_m2: edges.shape().area_m2(),
-    fill_percent: edges.shape().percent_of(boat.space.shape()),
-    fittings,
-    quote: Quote(sail.price_cents, work, rates),
   }
 }
 

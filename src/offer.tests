@@ -96,8 +96,8 @@ expect offer_for(triangle(16_000, 17_067, 5939)).cut?.new_edge == Edge.leech
 test "a much larger result wins over a cheaper one" {
   sail = mainsail(triangle(9000, 9657, 3500))
   offer = Offer(sail, sloop(), sample_rates)
-  new_foot = search.largest_cut(sail, sloop().space, :foot)
-  cheaper = offer_with(new_foot, sail, sloop(), sample_rates) else panic("that fits too")
+  new_foot = search.largest_cut(sail, sloop().space, :foot) else panic("there's a cut")
+  cheaper = recut_offer(new_foot, sail, sloop(), sample_rates) else panic("that fits too")
   expect cheaper.quote.total_cents < offer.quote.total_cents and cheaper.fill_percent < 99
 }
 
