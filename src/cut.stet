@@ -5,8 +5,9 @@
 part cut_length, cut_safety
 
 import json { Json }
+import ./roots { square }
 import ./sail { ReinforcedArea, Sail }
-import ./shape { Corner, Edge, Edges, Length, Point, Shape, square }
+import ./shape { Corner, Edge, Edges, Length, Point, Shape }
 
 // A cut stays this far from an uncuttable area, which also covers the rounding of the sail's clew.
 pub const clearance_mm = 5
@@ -72,7 +73,7 @@ fn Cut.length_on(self, edges: Edges) -> Int {
   (a, b, c) = (edges.length(@from.edge), edges.length(@to.edge), edges.length(@new_edge))
   (p, q) = (@from.from_kept_corner_mm, @to.from_kept_corner_mm)
   scaled_square = i128(p * p + q * q) * (a * b) - i128(p * q) * (a * a + b * b - c * c)
-  length = shape.nearest_root(scaled_square, a * b)
+  length = roots.nearest_root(scaled_square, a * b)
   proof cosines_give_length(length, scaled_square, self, edges)
   length
 }

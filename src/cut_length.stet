@@ -5,7 +5,7 @@ part of cut
 // It's the whole millimetre that's nearest to the true distance between the marks.
 pub spec fn is_length_of_cut(length_mm: Int, cut: Cut, edges: Edges) -> Bool {
   opaque
-  shape.is_nearest_root(length_mm, scaled_gap_squared(cut, edges), square(gap_scale(cut, edges)))
+  roots.is_nearest_root(length_mm, scaled_gap_squared(cut, edges), square(gap_scale(cut, edges)))
 }
 
 spec fn gap_scale(cut: Cut, edges: Edges) -> Int {
@@ -44,7 +44,7 @@ proof fn cosines_give_length(length: Int, scaled_square: Int, cut: Cut, edges: E
   spec (p, q) = (cut.from.from_kept_corner_mm, cut.to.from_kept_corner_mm)
 
   require scaled_square == by_cosines(a, b, edges.length(cut.new_edge), p, q)
-  require shape.is_nearest_root(length, scaled_square, a * b)
+  require roots.is_nearest_root(length, scaled_square, a * b)
 
   claim is_length_of_cut(length, cut, edges)
 
@@ -98,6 +98,6 @@ proof fn new_foot(luff: Int, leech: Int, foot: Int, p: Int, q: Int, head: Int, c
 }
 
 proof fn scaling_keeps_root(root: Int, numerator: Int, denominator: Int, scale: Int) {
-  require shape.is_nearest_root(root, numerator, denominator), scale > 0
-  claim shape.is_nearest_root(root, numerator * scale, denominator * scale)
+  require roots.is_nearest_root(root, numerator, denominator), scale > 0
+  claim roots.is_nearest_root(root, numerator * scale, denominator * scale)
 }
