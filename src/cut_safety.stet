@@ -155,14 +155,6 @@ spec fn is_line_through(line: Line, from: Spot, to: Spot) -> Bool {
     and line.c == from.x * to.y - from.y * to.x
 }
 
-spec fn is_laid_out(outline: Shape) -> Bool {
-  outline.tack.x_mm == 0
-    and outline.tack.y_mm == 0
-    and outline.head.x_mm == 0
-    and outline.head.y_mm >= 0
-    and outline.clew.x_mm >= 0
-}
-
 proof fn turn_is_linear(from: Spot, to: Spot, a: Spot, a_weight: Int, b: Spot, b_weight: Int) {
   claim turn(from, to, between(a, a_weight, b, b_weight))
     == a_weight * turn(from, to, a) + b_weight * turn(from, to, b)
@@ -179,7 +171,7 @@ proof fn outline_is_convex(outline: Shape, a: Spot, a_weight: Int, b: Spot, b_we
 }
 
 proof fn mark_is_within(mark: Mark, kept: Corner, edges: Edges, outline: Shape) {
-  require is_laid_out(outline), mark.from_kept_corner_mm <= edges.length(mark.edge)
+  require shape.is_laid_out(outline), mark.from_kept_corner_mm <= edges.length(mark.edge)
   claim is_within(outline, marked(mark, kept, edges, outline))
 
   (far, along) = (mark.edge.other_end(kept), mark.from_kept_corner_mm)

@@ -72,12 +72,13 @@ pub spec fn exact_x_squared(edges: Edges) -> Int {
   square(2 * edges.luff_mm * edges.foot_mm) - square(exact_y(edges))
 }
 
-// This is true of every shape that `Edges.shape` returns.
-spec fn is_hoisted(shape: Shape) -> Bool {
+// The luff runs straight up from 0, 0, and the clew isn't forward of it. That's true of every shape
+// that `Edges.shape` returns, until it's raised.
+pub spec fn is_laid_out(shape: Shape) -> Bool {
   shape.tack == Point { x_mm: 0, y_mm: 0 }
     and shape.head.x_mm == 0
-    and shape.head.y_mm >= 1
-    and shape.clew.x_mm >= 1
+    and shape.head.y_mm >= 0
+    and shape.clew.x_mm >= 0
 }
 
 // By Heron's formula, the clew is at least half a millimetre from the luff.

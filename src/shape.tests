@@ -103,6 +103,11 @@ expect not fits(triangle(1000, 10_030, 10_030), triangle(1000, 10_000, 10_000))
 expect not fits(triangle(1000, 10_003, 10_003), triangle(1000, 10_000, 10_000))
 expect fits(triangle(1000, 10_002, 10_002), triangle(1000, 10_000, 10_000))
 
+test "a clew that's 1.8 mm past a slanting leech doesn't fit, as that's over 2 mm in x and in y" {
+  (sail, space) = (triangle(4000, 2503, 2501), triangle(4000, 5000, 3000))
+  expect space.shape().comes_near(sail.shape().clew, 2) and not fits(sail, space)
+}
+
 test "a sail fits a space of its own shape, at the same size or larger" (sail: Edges) {
   times = min(each(1, 2, 3, 7), max_length / max(sail.luff_mm, max(sail.leech_mm, sail.foot_mm)))
   expect fits(sail, triangle(sail.luff_mm * times, sail.leech_mm * times, sail.foot_mm * times))

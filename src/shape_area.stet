@@ -3,7 +3,7 @@ part of shape
 
 // In square millimetres. It's doubled so that it's a whole number.
 pub fn Shape.twice_area(self) -> Int {
-  claim if is_hoisted(self) { result == twice_area_of(self) }
+  claim if is_laid_out(self) { result == twice_area_of(self) }
 
   @head.y_mm * @clew.x_mm
 }
@@ -21,7 +21,7 @@ spec fn twice_signed_area(a: Point, b: Point, c: Point) -> Int {
 pub type SquareMetres = Decimal(2)
 
 pub fn Shape.area_m2(self) -> SquareMetres {
-  claim if is_hoisted(self) { is_area_of(result, self) }
+  claim if is_laid_out(self) { is_area_of(result, self) }
 
   SquareMetres.units((@twice_area() + 10_000) / 20_000)
 }
@@ -33,7 +33,7 @@ pub spec fn is_area_of(area: SquareMetres, shape: Shape) -> Bool {
 
 // Rounded down.
 pub fn Shape.percent_of(self, space: Shape) -> Int {
-  claim if is_hoisted(self) and is_hoisted(space) { is_share_of(result, self, space) }
+  claim if is_laid_out(self) and is_laid_out(space) { is_share_of(result, self, space) }
 
   100 * @twice_area() / space.twice_area()
 }

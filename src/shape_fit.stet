@@ -25,11 +25,13 @@ pub const fit_slack_mm = 2
 pub fn Shape.fits_in(self, space: Shape) -> Bool {
   claim if result { is_inside(self, space, 2) }
   claim if result {
-    is_inside(self, space, 0) or is_beside_outline(space, @clew, 2)
+    is_inside(self, space, 0) or is_truly_near_outline(space, @clew, 2)
   }
 
   claim if is_inside(self, space, 0) { result }
 
+  // Each test of the clew refuses some that the other allows. `covers` is the stricter beside a
+  // slanting edge, and `comes_near` is the stricter past a corner.
   @head.y_mm <= space.head.y_mm
     and space.covers(@clew, fit_slack_mm)
     and space.comes_near(@clew, fit_slack_mm)
@@ -51,7 +53,7 @@ pub fn Shape.least_raise_into(self, space: Shape) -> Raise? {
 
 spec fn is_inside(sail: Shape, space: Shape, slack_mm: Int) -> Bool {
   sail.head.y_mm <= space.head.y_mm
-    and is_at_most_right_of(space.tack, space.clew, sail.clew, slack_mm)
-    and is_at_most_right_of(space.clew, space.head, sail.clew, slack_mm)
-    and is_at_most_right_of(space.head, space.tack, sail.clew, slack_mm)
+    and is_truly_inside_line(space.tack, space.clew, sail.clew, slack_mm)
+    and is_truly_inside_line(space.clew, space.head, sail.clew, slack_mm)
+    and is_truly_inside_line(space.head, space.tack, sail.clew, slack_mm)
 }

@@ -1,4 +1,5 @@
-// Two ways to tell whether a point is on a shape, or nearly so.
+// Two ways to tell whether a point is on a shape, or nearly so. A spec function with `truly` in its
+// name gives the exact geometry that the code's claims are judged by.
 part of shape
 
 // ## By its distance from the outline
@@ -13,7 +14,7 @@ pub fn Shape.comes_near(self, point: Point, distance_mm: u8) -> Bool {
 
 // The edge's nearest point is one of its ends, or else is square to the given point.
 fn is_near_edge(from: Point, to: Point, point: Point, distance_mm: u8) -> Bool {
-  claim if result { is_beside_edge(from, to, point, distance_mm) }
+  claim if result { is_truly_near_edge(from, to, point, distance_mm) }
 
   (across, up) = (to.x_mm - from.x_mm, to.y_mm - from.y_mm)
   (x, y) = (point.x_mm - from.x_mm, point.y_mm - from.y_mm)
@@ -33,20 +34,21 @@ fn is_near_edge(from: Point, to: Point, point: Point, distance_mm: u8) -> Bool {
 }
 
 // Some point of the outline is within the distance.
-spec fn is_beside_outline(shape: Shape, point: Point, distance_mm: Int) -> Bool {
-  is_beside_edge(shape.tack, shape.clew, point, distance_mm)
-    or is_beside_edge(shape.clew, shape.head, point, distance_mm)
-    or is_beside_edge(shape.head, shape.tack, point, distance_mm)
+spec fn is_truly_near_outline(shape: Shape, point: Point, distance_mm: Int) -> Bool {
+  is_truly_near_edge(shape.tack, shape.clew, point, distance_mm)
+    or is_truly_near_edge(shape.clew, shape.head, point, distance_mm)
+    or is_truly_near_edge(shape.head, shape.tack, point, distance_mm)
 }
 
-spec fn is_beside_edge(a: Point, b: Point, point: Point, distance_mm: Int) -> Bool {
-  any part: Fraction { is_beside(a, b, part, point, distance_mm) }
+// This specifies `is_near_edge`: some place on the edge is within the distance.
+spec fn is_truly_near_edge(a: Point, b: Point, point: Point, distance_mm: Int) -> Bool {
+  any part: Fraction { is_near_place(a, b, part, point, distance_mm) }
 }
 
 spec data Fraction { top: Int, bottom: Int }
 
 // The point is within the distance of the place that's `part` of the way from a to b.
-spec fn is_beside(a: Point, b: Point, part: Fraction, point: Point, distance_mm: Int) -> Bool {
+spec fn is_near_place(a: Point, b: Point, part: Fraction, point: Point, distance_mm: Int) -> Bool {
   aft = (point.x_mm - a.x_mm) * part.bottom - (b.x_mm - a.x_mm) * part.top
   up = (point.y_mm - a.y_mm) * part.bottom - (b.y_mm - a.y_mm) * part.top
   0 <= part.top <= part.bottom
@@ -55,7 +57,9 @@ spec fn is_beside(a: Point, b: Point, part: Fraction, point: Point, distance_mm:
 }
 
 proof fn place_is_witness(a: Point, b: Point, part: Fraction, point: Point, distance_mm: Int) {
-  claim if is_beside(a, b, part, point, distance_mm) { is_beside_edge(a, b, point, distance_mm) }
+  claim if is_near_place(a, b, part, point, distance_mm) {
+    is_truly_near_edge(a, b, point, distance_mm)
+  }
 }
 
 proof fn square_to_edge(x: Int, y: Int, across: Int, up: Int, distance: Int) {
@@ -74,14 +78,15 @@ proof fn square_to_edge(x: Int, y: Int, across: Int, up: Int, distance: Int) {
 // Whether the point is inside, or no more than `slack_mm` beyond any edge's line. Past a sharp
 // corner, that's true of points that are much further than that from the outline.
 pub fn Shape.covers(self, point: Point, slack_mm: u8) -> Bool {
-  is_left_of(@tack, @clew, point, slack_mm)
-    and is_left_of(@clew, @head, point, slack_mm)
-    and is_left_of(@head, @tack, point, slack_mm)
+  is_inside_line(@tack, @clew, point, slack_mm)
+    and is_inside_line(@clew, @head, point, slack_mm)
+    and is_inside_line(@head, @tack, point, slack_mm)
 }
 
-// The slack is measured along x or y, whichever is shorter, so the true distance is never more.
-fn is_left_of(from: Point, to: Point, point: Point, slack_mm: u8) -> Bool {
-  claim if result { is_at_most_right_of(from, to, point, slack_mm) }
+// A shape's inside is on the left of each edge, going from the tack to the clew to the head. The
+// slack is measured along x or y, whichever is shorter, so the true distance is never more.
+fn is_inside_line(from: Point, to: Point, point: Point, slack_mm: u8) -> Bool {
+  claim if result { is_truly_inside_line(from, to, point, slack_mm) }
   claim if twice_signed_area(from, to, point) >= 0 { result }
 
   (across, up) = (to.x_mm - from.x_mm, to.y_mm - from.y_mm)
@@ -90,8 +95,9 @@ fn is_left_of(from: Point, to: Point, point: Point, slack_mm: u8) -> Bool {
   turn + slack_mm * max(across.abs(), up.abs()) >= 0
 }
 
+// This specifies `is_inside_line`: the point is left of the line, or at most that far to its right.
 // A point's distance from a line is twice the area of the triangle that they make, over its base.
-spec fn is_at_most_right_of(a: Point, b: Point, point: Point, distance_mm: Int) -> Bool {
+spec fn is_truly_inside_line(a: Point, b: Point, point: Point, distance_mm: Int) -> Bool {
   twice_area = twice_signed_area(a, b, point)
   base_squared = square(b.x_mm - a.x_mm) + square(b.y_mm - a.y_mm)
   twice_area >= 0 or distance_mm > 0 and square(twice_area) <= square(distance_mm) * base_squared
