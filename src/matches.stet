@@ -24,7 +24,8 @@ pub fn add_routes(edit router: http.Router<Text>) {
   router.read("GET /boats/:id/matches/:sail_id", try_one_sail)
 }
 
-// An order saves one of these.
+// This is a reply, but an order also saves one. So it has to go on reading what earlier builds
+// saved.
 pub data Match is Json { sail_id: Id<Sails>, name: Name, cloth_gsm: Int, offer: format.Flat<Offer> }
 
 pub fn Match.new(stocked: Stocked, boat: Boat, prices: Rates) -> Match {

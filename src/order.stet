@@ -1,5 +1,6 @@
 // The rules of an order: when it may be placed, what it then records, and the steps of its work.
 import error
+import format
 import json { Json }
 import sql { Row }
 import server/row_ids { Id }
@@ -9,8 +10,8 @@ import ./matches { Match }
 import ./offer { Kind, Mismatch, Offer }
 import ./quote { Rates }
 import ./sail { Fittings, Name, Sail }
-import ./sails { SailView, Stocked }
-import ./shape { Edges }
+import ./sails { Stocked }
+import ./shape { Edges, Shape, SquareMetres }
 
 const max_placed_per_customer = 5
 
@@ -38,10 +39,24 @@ fn Seen.differs_from(self, today: Match) -> Bool {
     or @fittings is some(fittings) and fittings != offered.fittings
 }
 
+// The sail as it was when it was ordered. A saved order is never rewritten, so this has to go on
+// reading what every earlier build saved.
+pub data SailCopy is Json {
+  id: Id<Sails>,
+  sail: format.Flat<Sail>,
+  shape: Shape,
+  area_m2: SquareMetres,
+}
+
+fn SailCopy.new(stocked: Stocked) -> SailCopy {
+  shape = stocked.sail.edges.shape()
+  SailCopy { id: stocked.id, sail: format.Flat(stocked.sail), shape, area_m2: shape.area_m2() }
+}
+
 // What was agreed. These are copies, since the boat and the rates may change, and the sail may go.
 pub type Terms {
   pub readonly boat_name: Name,
-  pub readonly sail_copy: json.AsText<SailView>,
+  pub readonly sail_copy: json.AsText<SailCopy>,
   pub readonly match_copy: json.AsText<Match>,
 }
 
@@ -115,7 +130,7 @@ pub fn Terms.new(
 
   Terms {
     boat_name: boat.name,
-    sail_copy: json.AsText(stocked.sail_view()),
+    sail_copy: json.AsText(SailCopy(stocked)),
     match_copy: json.AsText(found),
   }
 }

@@ -21,9 +21,10 @@ pub fn add_routes(edit router: http.Router<Text>) {
   router.change("DELETE /sails/:id", remove_sail)
 }
 
+// Just the table's columns, for saving a sail, or reading many without looking up each one's hold.
 pub data SailRow is Row { id: Id<Sails>, sail: Sail }
 
-// A sail is available unless an order holds it.
+// What matching and ordering decide from. A sail is available unless an order holds it.
 pub data Stocked is Row { id: Id<Sails>, sail: Sail, available: Bool }
 
 // This looks up each sail's hold. With `not exists`, Postgres reads all the holds for every page.
@@ -34,26 +35,27 @@ pub fn with_availability(sails: sql.Rows<Sails>) -> sql.Rows<Stocked> {
     """
 }
 
-// An order saves one of these.
-pub data SailView is Json {
+// The reply about a sail. Orders keep an `order.SailCopy` instead, so this can change without them.
+data StockView is Json {
   id: Id<Sails>,
   sail: format.Flat<Sail>,
   shape: Shape,
   area_m2: SquareMetres,
+  available: Bool,
 }
 
 // The sail's text is all from the row that `id` names.
-SailView is row_ids.Searchable { skip sail }
-
-pub fn Stocked.sail_view(self) -> SailView {
-  shape = @sail.edges.shape()
-  SailView { id: @id, sail: format.Flat(@sail), shape, area_m2: shape.area_m2() }
-}
-
-data StockView is Json { sail: format.Flat<SailView>, available: Bool }
+StockView is row_ids.Searchable { skip sail }
 
 fn Stocked.view(self) -> StockView {
-  StockView { sail: format.Flat(@sail_view()), available: @available }
+  shape = @sail.edges.shape()
+  StockView {
+    id: @id,
+    sail: format.Flat(@sail),
+    shape,
+    area_m2: shape.area_m2(),
+    available: @available,
+  }
 }
 
 fn list_sails(user: SignedIn<Text>, paging: owned.Wanted<100>) -> Page<StockView> {
