@@ -73,23 +73,24 @@ pub data Sail is Json, Row {
   edges: Edges,
   fittings: Fittings,
   reinforced_areas: json.AsText<ReinforcedAreas>,
-} where are_on_sail(reinforced_areas.value, edges), "a reinforced area is off the sail"
+} where are_loosely_on_sail(reinforced_areas.value, edges), "a reinforced area is off the sail"
 
-// What staff may record. Earlier builds let in an area that's well past a sharp corner, and one
-// such row would make the whole stock unreadable if `Sail` itself had this rule.
+// What staff may record now. To them, this check and `Sail`'s are one rule, so they share an error.
 pub data NewSail is Json { sail: format.Flat<Sail> }
-  where areas_are_near(sail.value), "a reinforced area is off the sail"
+  where no_area_overshoots_a_corner(sail.value), "a reinforced area is off the sail"
 
-// An area at an edge or a corner may be measured this far past it.
+// An area at an edge or a corner may be measured this far past it. One that's further off was
+// probably mistyped, and the real one would then go unprotected.
 const overhang_mm = 25
 
-// An area that's off the sail was probably mistyped, and the real one would then go unprotected.
-fn are_on_sail(areas: [ReinforcedArea], edges: Edges) -> Bool {
+// This lets an area go well past a sharp corner. Don't tighten it: earlier builds saved such areas,
+// and one row that fails it would make the whole stock unreadable.
+fn are_loosely_on_sail(areas: [ReinforcedArea], edges: Edges) -> Bool {
   outline = edges.shape()
   areas.all(area => area.outline.all(point => outline.covers(point, overhang_mm)))
 }
 
-fn areas_are_near(sail: Sail) -> Bool {
+fn no_area_overshoots_a_corner(sail: Sail) -> Bool {
   (areas, outline) = (sail.reinforced_areas.value, sail.edges.shape())
   areas.all(area => area.outline.all(point => outline.comes_near(point, overhang_mm)))
 }
