@@ -13,7 +13,7 @@ pub type Kind = direct | new_fittings | recut
 pub data Offer is Json {
   kind: Kind,
   cut: Cut?,
-  raised_mm: Raise? = none,  // Read this through `raise`.
+  raised_mm: Raise? = none,  // Claims read this through `raise`.
   edges: Edges,
   area_m2: SquareMetres,
   fill_percent: Int,
